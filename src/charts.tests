@@ -1,0 +1,74 @@
+import tasks
+
+fn listing(text: Str) -> List<Text> {
+  chart = read("c", text)
+  chart.entries.map(entry => "{chart.towns[entry.row]}/{chart.towns[entry.column]} {entry.figure}")
+}
+
+fn refusal(text: Str) -> Text {
+  _ = read("c", text) catch Mistake(mistake) { return "{mistake.line else 0}: {mistake.message}" }
+  "accepted"
+}
+
+test "a lower triangle has its distances before each town" {
+  expect listing("units: miles\nAyr\n 10 Bath\n 20 30.5 Fort  William\n")
+    == ["Bath/Ayr 10 mi", "Fort William/Ayr 20 mi", "Fort William/Bath 30.5 mi"]
+}
+
+test "an upper triangle has them after it" {
+  expect listing("Units: KM\nAyr 10 1,020\n  Bath 30\n    Cork")
+    == ["Ayr/Bath 10 km", "Ayr/Cork 1020 km", "Bath/Cork 30 km"]
+}
+
+test "a gap or an old estimate keeps its column, and gives no entry" {
+  expect listing("units: km\nA {each("-", "?", "—", "~15")} 20\nB 30!?\nC")
+    == ["A/C 20 km", "B/C 30 km"]
+}
+
+test "comments, blank lines, tabs and a Windows editor's habits are accepted" {
+  text = "\u{feff}# page 4\r\nunits:km\r\n\r\nA # it's \"here\r\n5\tB\r\n"
+  expect listing(text) == ["B/A 5 km"]
+  expect read("c", text).entries[0].line == 5
+}
+
+test "a name with a number in it goes in quotes" {
+  expect listing("units: km\n\"100 Mile House\"\n7 “Camp #9”") == ["Camp #9/100 Mile House 7 km"]
+  expect refusal("units: km\nA\n7 100 Mile House").starts_with("3: expected 1 distance before")
+  expect refusal("units: km\nA\n7 Route 9 Inn").starts_with("3: there's a figure inside")
+}
+
+test "a row with a figure too few or too many is refused" {
+  expect refusal("units: km\nA\n1 B\n2 C")
+    .starts_with(`4: expected 2 distances before "C", but found 1`)
+  expect refusal("units: km\nA\n1 2 B")
+    .starts_with(`3: expected 1 distance before "B", but found 2`)
+  expect refusal("units: km\nA 1\nB 2\nC")
+    .starts_with(`2: expected 2 distances after "A", but found 1`)
+  expect refusal("units: km\nA\n1 B 2\n2 3 C").starts_with(`3: expected 0 distances after "B"`)
+  expect refusal("units: km\n1 B\n2 3 C").starts_with(`2: expected 0 distances before "B"`)
+}
+
+test "a figure that's mistyped, negative or 0 is refused" {
+  expect refusal("units: km\nA\n{each("1O5", "-4", ".5", "12,5", "1.204", "100000")} B")
+    .contains("isn't a distance")
+  expect refusal("units: km\nA\nl05 B").starts_with(`3: expected 1 distance before "l05 B"`)
+  expect refusal("units: km\nA\n0 B") == "3: two towns can't be 0 apart; write - for a gap"
+}
+
+test "other mistakes are named" {
+  expect refusal("# nothing") == "0: the chart is empty"
+  expect refusal("units: km") == "0: the chart has no towns"
+  expect refusal(each("A\n1 B", "units: yards\nA")).starts_with("1: a chart begins with")
+  expect refusal("units: km\nAyr\n1 AYR") == "3: AYR is already on line 2"
+  expect refusal("units: km\nA\n1") == "3: this row has no town"
+  expect refusal(each("units: km\n\"A", "units: km\n\" \"")).starts_with("2: quotes need")
+  expect refusal("units: km\nA\u{1b}") == "2: this line has a control character"
+}
+
+test "a damaged chart is read or refused, without a panic or a hang" (position: u8, char: Char?) {
+  var chars = "units: km\n\"A 1\" 1,000 - # c\nB b ~2\nC\n".char_list()
+  index = Int(position) % chars.size
+  if char is some(new) { chars[index] = new } else { chars.truncate(index) }
+  text = chars.map(one => "{one}").join("")
+  _ = tasks.isolated(limits: tasks.Limits { cpu: :total(1s) }, () => refusal(text).size)
+}

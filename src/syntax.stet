@@ -1,0 +1,50 @@
+// What the files that people type have in common: lines of words, with comments and quoted names.
+import unicode
+
+// Something that has to be mended in a file. It has no line if it's about the whole file.
+pub data Mistake { line: Int?, message: Text }
+
+pub data Word { text: Text, is_quoted: Bool }
+
+// A line that has at least one word.
+pub data Line { number: Int, words: List<Word> }
+
+// Returns the lines that aren't blank or just a comment.
+pub fn read_lines(text: Str) -> List<Line> {
+  var lines = List<Line>()
+  for index, line in text.trim_prefix("\u{feff}").lines() {
+    number = index + 1
+    words = read_words(line, number)
+    if not words.is_empty() { lines.push(Line { number, words }) }
+  }
+
+  lines
+}
+
+fn read_words(line: Str, number: Int) -> List<Word> {
+  // Some editors curl quotes as they're typed. Every second part is then inside quotes.
+  straight = line.replace("“", `"`).replace("”", `"`)
+  parts = straight.split('"').list()
+
+  var words = List<Word>()
+  for index, part in parts {
+    is_quoted = index % 2 == 1
+    if is_quoted and (index == parts.size - 1 or unicode.trim(part).is_empty()) {
+      fail Mistake { line: number, message: "quotes need a name between them, and one at each end" }
+    }
+
+    for text in unicode.words(part) {
+      if not is_quoted and text.starts_with("#") { return words }
+      if text.char_list().any(char => char.is_unsafe_to_print()) {
+        fail Mistake { line: number, message: "this line has a control character" }
+      }
+
+      words.push(Word { text, is_quoted })
+    }
+  }
+
+  words
+}
+
+// Returns the words with one space between them, however they were spaced.
+pub fn join(words: [Word]) -> Text { words.map(word => word.text).join(" ") }
