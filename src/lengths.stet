@@ -59,7 +59,7 @@ fn Unit.tenths_in(self, length: i128) -> i128 {
 }
 
 // A figure that's printed in its own unit is the one that was copied.
-proof fn own_unit_is_exact(figure: Figure) {
+pub proof fn own_unit_is_exact(figure: Figure) {
   claim figure.unit.tenths_in(figure.length()) == figure.tenths
 }
 
