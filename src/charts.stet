@@ -67,6 +67,13 @@ fn is_cell(word: Word) -> Bool {
   not word.is_quoted and (is_gap(word.text) or is_like_figure(word.text))
 }
 
+// Puts quotes around a town's name if it wouldn't read back without them.
+pub fn written_name(name: Str) -> Text {
+  needs_quotes =
+    name.words().any(word => is_gap(word) or is_like_figure(word) or word.starts_with("#"))
+  if needs_quotes { "\"{name}\"" } else { name }
+}
+
 fn read_row(line: Line) -> Row {
   words = line.words
   (some(first), some(last)) = (

@@ -1,0 +1,42 @@
+fn sample(shape: Shape) -> Text {
+  names: List<Text> = ["Fort William", "Köln", "Ayr"]
+  draw(names, :km, shape, (a, b) => match a + b {
+    1 => Cell { number: "1200", marks: "!" }
+    2 => Cell { number: "~85" }
+    else => Cell { number: "-" }
+  })
+}
+
+test "a lower triangle has each name at the top of its column" {
+  expect sample(:lower) == """
+    units: km
+    Fort William
+    1200!  Köln
+     ~85      -   Ayr
+
+    """
+}
+
+test "an upper triangle has each name at the foot of its column" {
+  expect sample(:upper) == """
+    units: km
+    Fort William   1200!   ~85
+                   Köln      -
+                           Ayr
+
+    """
+}
+
+test "a triangle reads back with the same towns and figures" (shape: Shape, unit: Unit, count: u8) {
+  awkward: List<Text> = [
+    "29 Palms", "Ayr", "-", "Camp #9", "~x", "A - B", "東京", "units: km", "No.1",
+  ]
+  names = awkward[..Int(count) % awkward.size + 1]
+  text = draw(names, unit, shape, (a, b) => Cell { number: "{(1 << a) + (1 << b)}", marks: "!?" })
+  chart = charts.read("c", text)
+  expect chart.towns == names and chart.unit == unit
+  expect chart.entries.size == names.size * (names.size - 1) / 2
+  for entry in chart.entries {
+    expect entry.figure.tenths == 10 * ((1 << entry.row) + (1 << entry.column))
+  }
+}
