@@ -1,0 +1,41 @@
+// Words what each command prints.
+import ./atlas { Atlas }
+import ./charts { Shape }
+import ./distances { Distances }
+import ./lengths { Unit }
+import ./roads { Town }
+import ./triangle { Cell }
+
+pub data Style { unit: Unit, shape: Shape }
+
+// A triangle of every town.
+pub fn merged(atlas: Atlas, style: Style) -> Text {
+  towns = List.filled_by(atlas.names.size, town => town)
+  chart_of(atlas, towns, Distances.among(atlas.roads, towns), style)
+}
+
+// What follows the triangle is in comments, so that the whole of it can be read as a chart.
+fn chart_of(atlas: Atlas, towns: [Town], distances: Distances, style: Style) -> Text {
+  names = towns.map(town => atlas.names[town])
+  var has_estimate = false, has_gap = false
+  var text = triangle.draw(names, style.unit, style.shape, (row, column) => {
+    distance = distances.between(towns[row], towns[column])
+    match distance {
+      :charted(_) => {}
+      :estimate(_) => has_estimate = true
+      :unknown => has_gap = true
+    }
+
+    Cell { number: distance.text(style.unit) }
+  })
+
+  if has_estimate {
+    text.add("# ~ is an estimate, by the shortest chain of known entries.\n")
+  }
+
+  if has_gap {
+    text.add("# - means that no chain of known entries joins the two towns.\n")
+  }
+
+  text
+}
