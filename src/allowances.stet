@@ -1,0 +1,46 @@
+// How much longer than another a distance may be before it's reported.
+import ./lengths { Figure, Length, Tenths, Unit }
+
+// A percentage is of the shorter distance.
+pub type Allowance = percent(Tenths) | fixed(Figure)
+
+pub spec fn Allowance.is_beyond(self, longer: Length, shorter: Length) -> Bool {
+  match self {
+    :percent(tenths) => longer * 1000 > shorter * (1000 + tenths)
+    :fixed(figure) => longer > shorter + figure.length()
+  }
+}
+
+pub fn Allowance.is_exceeded(self, longer: Length, shorter: Length) -> Bool {
+  claim result == @is_beyond(longer, shorter)
+
+  excess = i128(longer) - shorter
+  match self {
+    :percent(tenths) => excess * 1000 > i128(shorter) * tenths
+    :fixed(figure) => excess > figure.length()
+  }
+}
+
+pub Allowance is Shown {
+  fn text(self) -> Text {
+    match self {
+      :percent(tenths) => "{lengths.tenths_text(tenths)}%"
+      :fixed(figure) => "{figure}"
+    }
+  }
+}
+
+pub Allowance is FromText {
+  misfit = "has to be a percentage or a distance, such as 5%, 3mi or 5km"
+
+  fn read(text: Str) -> Allowance? {
+    end = text.bytes.skip(0, ascii_set("0123456789.,"))
+    tenths = try lengths.read_tenths(text[..end])
+    suffix = text[end..].trim()
+    if suffix == "%" {
+      :percent(tenths)
+    } else {
+      :fixed(Figure { tenths, unit: try Unit.read(suffix) })
+    }
+  }
+}
