@@ -1,13 +1,25 @@
 // Looks for likely copying errors in merged charts.
 import ./allowances { Allowance }
 import ./atlas { Atlas, Pair, Reading }
+import ./lengths { Length }
+import ./roads { Roads, Town }
 
 pub data Limits { tolerance: Allowance, margin: Allowance }
 
-pub data Findings { limits: Limits, disputes: Set<Pair> }
+// A way between two towns by two known entries.
+pub data Shortcut { via: Town, length: Length }
+
+// The figures for one pair of towns that are much longer than going through a third.
+pub data Suspect { readings: List<Reading>, shortcut: Shortcut }
+
+pub data Findings { limits: Limits, disputes: Set<Pair>, suspects: Map<Pair, Suspect> }
 
 pub fn Findings.of(atlas: Atlas, limits: Limits) -> Findings {
-  Findings { limits, disputes: find_disputes(atlas, limits.tolerance) }
+  Findings {
+    limits,
+    disputes: find_disputes(atlas, limits.tolerance),
+    suspects: find_suspects(atlas, limits.margin),
+  }
 }
 
 spec fn any_two_disagree(readings: [Reading], tolerance: Allowance) -> Bool {
@@ -35,4 +47,87 @@ fn find_disputes(atlas: Atlas, tolerance: Allowance) -> Set<Pair> {
   }
 
   disputes
+}
+
+spec fn length_via(roads: Roads, pair: Pair, via: Town) -> Int? {
+  (try roads.known(pair.first, via)) + (try roads.known(pair.second, via))
+}
+
+fn best_shortcut(roads: Roads, pair: Pair) -> Shortcut? {
+  claim if result is some(best) { length_via(roads, pair, best.via) == best.length }
+  claim every via: Town {
+    if length_via(roads, pair, via) is some(length) {
+      result is some(best) and best.length <= length
+    }
+  }
+
+  var best: Shortcut? = none
+  links = roads.links[pair.first]
+  for via, there in links {
+    invariant if best is some(found) { length_via(roads, pair, found.via) == found.length }
+    invariant every town: Town {
+      if not _rest.has(town) and length_via(roads, pair, town) is some(length) {
+        best is some(found) and found.length <= length
+      }
+    }
+
+    length = there + (roads.known(pair.second, via) else continue)
+    if best is some(found) and found.length <= length { continue }
+    best = Shortcut { via, length }
+  }
+
+  best
+}
+
+spec fn is_too_long(roads: Roads, pair: Pair, reading: Reading, margin: Allowance) -> Bool {
+  any via: Town {
+    length_via(roads, pair, via) is some(length)
+      and margin.is_beyond(reading.figure.length(), length)
+  }
+}
+
+// It flags just the figures that are too long, and cites a shortcut that each of them exceeds.
+spec fn is_verdict(
+  roads: Roads,
+  pair: Pair,
+  readings: [Reading],
+  margin: Allowance,
+  verdict: Suspect?,
+) -> Bool {
+  match verdict {
+    none => every reading in readings { not is_too_long(roads, pair, reading, margin) }
+    some(suspect) => length_via(roads, pair, suspect.shortcut.via) == suspect.shortcut.length
+      and suspect.readings.size > 0
+      and (every reading in suspect.readings {
+        readings.has(reading) and margin.is_beyond(reading.figure.length(), suspect.shortcut.length)
+      })
+      and every reading in readings {
+        if is_too_long(roads, pair, reading, margin) { suspect.readings.has(reading) }
+      }
+  }
+}
+
+fn judge(roads: Roads, pair: Pair, readings: [Reading], margin: Allowance) -> Suspect? {
+  claim is_verdict(roads, pair, readings, margin, result)
+
+  shortcut = try best_shortcut(roads, pair)
+  too_long =
+    readings.filter(reading => margin.is_exceeded(reading.figure.length(), shortcut.length))
+  if too_long.is_empty() { none } else { Suspect { readings: too_long, shortcut } }
+}
+
+// Every chart's figure is judged, including one that an earlier chart overrides.
+fn find_suspects(atlas: Atlas, margin: Allowance) -> Map<Pair, Suspect> {
+  claim every pair, readings in atlas.readings {
+    is_verdict(atlas.roads, pair, readings, margin, result.get(pair))
+  }
+
+  claim every pair, _ in result { atlas.readings.has(pair) }
+
+  var suspects = Map<Pair, Suspect>()
+  for pair, readings in atlas.readings {
+    if judge(atlas.roads, pair, readings, margin) is some(suspect) { suspects[pair] = suspect }
+  }
+
+  suspects
 }

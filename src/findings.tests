@@ -17,3 +17,19 @@ test "two later charts can disagree, though each is close to the first" {
     "units: km\nA 104\nB",
   ]).disputes.size == 1
 }
+
+test "an entry is flagged only when it's beyond the margin" {
+  expect findings_of(["units: km\nA 50 120\nB 50\nC"]).suspects.is_empty()
+  expect findings_of(["units: km\nA 50 120.1\nB 50\nC"]).suspects.keys() == [Pair.of(0, 2)]
+}
+
+test "the third town may be in other charts, and the best one is cited" {
+  findings =
+    findings_of(["units: km\nA 900 60\nB 60\nC", "units: km\nA 50\nD", "units: km\nD 50\nB"])
+  expect findings.suspects[Pair.of(0, 1)].shortcut == Shortcut { via: 3, length: 1_000_000_000 }
+}
+
+test "a later chart's figure is flagged, though it isn't the one that's used" {
+  findings = findings_of(["units: km\nA 50 90\nB 50\nC", "units: km\nA 900\nC"])
+  expect findings.suspects[Pair.of(0, 2)].readings.map(reading => reading.chart) == ["c2"]
+}
