@@ -3,10 +3,13 @@ import cli
 import io
 import printf
 import system
+import ./allowances { Allowance }
 import ./atlas { Atlas }
 import ./charts { Chart, Shape }
+import ./findings { Findings, Limits }
 import ./lengths { Unit }
-import ./reports
+import ./notes { Notes }
+import ./reports { Report, Style }
 import ./syntax { Mistake }
 
 // Reads and merges the triangular distance charts of road atlases.
@@ -14,16 +17,28 @@ import ./syntax { Mistake }
 data Options {
   units: Unit?,           // what to print distances in (default: the first chart's units)
   shape: Shape = :lower,  // which triangle to print
+  // how far two charts may differ, as in 5%, 3mi or 5km
+  tolerance: Allowance = :percent(50),
+  // how much longer an entry may be than going through a third town
+  margin: Allowance = :percent(200),
   command: Command,
 }
 
 type Command =
+  | check(charts: ChartFiles)  // list likely copying errors
   | merge(charts: ChartFiles)  // print one triangle of all the towns
 
 type ChartFiles = List<cli.File> where it.size > 0
 
-Options is cli.Cli { units as "--units", shape as "--shape", command as "COMMAND" }
+Options is cli.Cli {
+  units as "--units",
+  shape as "--shape",
+  tolerance as "--tolerance AMOUNT",
+  margin as "--margin AMOUNT",
+  command as "COMMAND"
+}
 
+const exit_needs_attention: u8 = 1
 const exit_bad_input: u8 = 2
 const exit_output_lost: u8 = 3
 
@@ -44,23 +59,31 @@ fn load_chart(file: cli.File) -> Chart {
   load(file.path(), name, text => charts.read(name, text))
 }
 
-fn run(options: Options) -> Text {
-  :merge(files) = options.command
+fn run(options: Options) -> Report {
+  files = match options.command {
+    :check(named) | :merge(named) => named
+  }
+
   all_charts = files.map(file => load_chart(file))
   atlas = Atlas.of(all_charts)
-  style = reports.Style { unit: options.units else all_charts[0].unit, shape: options.shape }
-  reports.merged(atlas, style)
+  style = Style { unit: options.units else all_charts[0].unit, shape: options.shape }
+  findings = Findings.of(atlas, Limits { tolerance: options.tolerance, margin: options.margin })
+  notes = Notes.of(atlas, findings, style.unit)
+  match options.command {
+    :check(_) => reports.check(atlas, notes)
+    :merge(_) => reports.merged(atlas, style)
+  }
 }
 
 fn main() -> u8 {
   options = cli.read<Options>("mileage") catch e { return cli.report(e) }
-  text = run(options) catch e {
+  report = run(options) catch e {
     return io.report(exit_bad_input, "mileage: {system.unquoted_line(e.message)}")
   }
 
-  io.with_stdout(add => add(text)) catch e {
+  io.with_stdout(add => add(report.text)) catch e {
     return io.report(exit_output_lost, "mileage: the output is incomplete: {e}")
   }
 
-  0
+  if report.needs_attention { exit_needs_attention } else { 0 }
 }

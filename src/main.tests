@@ -4,9 +4,11 @@ import server/scenarios { CommandResult, run_command, start_command, write_file 
 const north = "units: miles\nAyr\n10 Bath\n25 20 Cork\n"
 const south = "units: km\nCork 16.1\nDover\n"
 const island = "units: km\nUig 5\nWick\n"
+const rival = "units: km\nBath 19\nAyr\n"
+const slip = "units: miles\nAyr\n10 Bath\n52 20 Cork\n"
 
 fn with_tool(scene: fn()) {
-  files = [("north", north), ("south", south), ("island", island)]
+  files = [("north", north), ("south", south), ("island", island), ("rival", rival), ("slip", slip)]
   scenarios.run(main, autostart: false, files: files.map(x => (x.0, x.1.bytes)), scene)
 }
 
@@ -47,6 +49,44 @@ test "a merged chart reads back, and its estimates are still estimates" with sce
     merged = run_command("merge north south").stdout
     write_file("merged", merged)
     expect run_command("merge merged") == CommandResult { stdout: merged }
+  })
+}
+
+test "check passes charts that agree" with scenarios {
+  with_tool(() => {
+    expect run_command("check north south")
+      == CommandResult { stdout: "Checked 4 distances among 4 towns: none is in doubt.\n" }
+  })
+}
+
+test "check cites both charts of a disagreement, and all sides of a shortcut" with scenarios {
+  with_tool(() => {
+    stdout = """
+      ! Ayr to Bath: the charts differ by more than 5%
+          10 mi in slip line 3, which is used
+          19 km (11.8 mi) in rival line 2
+
+      ? Ayr to Cork: more than 20% longer than the 30 mi through Bath
+          52 mi in slip line 4
+          Ayr to Bath is 10 mi in slip line 3
+          Bath to Cork is 20 mi in slip line 4
+
+      Checked 3 distances among 3 towns: 2 to look up again.
+
+      """
+    expect run_command("check slip rival") == CommandResult { exit_code: 1, stdout }
+  })
+}
+
+test "the tolerance and the margin can be chosen" with scenarios {
+  with_tool(() => {
+    expect run_command("check north rival --tolerance 18%").exit_code == 1
+    expect run_command("check north rival --tolerance 18.1%").exit_code == 0
+    expect run_command("check north rival --tolerance 2.9km").exit_code == 1
+    expect run_command("check north rival --tolerance 3km").exit_code == 0
+    expect run_command("check slip --margin 21.9mi").exit_code == 1
+    expect run_command("check slip --margin 22mi").exit_code == 0
+    expect run_command("check north --tolerance 5").exit_code == 2
   })
 }
 

@@ -3,15 +3,32 @@ import ./atlas { Atlas }
 import ./charts { Shape }
 import ./distances { Distances }
 import ./lengths { Unit }
+import ./notes { Notes }
 import ./roads { Town }
 import ./triangle { Cell }
 
 pub data Style { unit: Unit, shape: Shape }
 
+pub data Report { text: Text, needs_attention: Bool = false }
+
+// Every likely copying error, and then a count.
+pub fn check(atlas: Atlas, notes: Notes) -> Report {
+  var text = ""
+  for _, pair_notes in notes.by_pair {
+    for note in pair_notes { text.add("{note.lines().join("\n")}\n\n") }
+  }
+
+  doubtful = notes.by_pair.size
+  verdict = if doubtful == 0 { "none is in doubt" } else { "{doubtful} to look up again" }
+  text.add("Checked {atlas.readings.size.with_noun("distance", "distances")} among ")
+  text.add("{atlas.names.size.with_noun("town", "towns")}: {verdict}.\n")
+  Report { text, needs_attention: doubtful > 0 }
+}
+
 // A triangle of every town.
-pub fn merged(atlas: Atlas, style: Style) -> Text {
+pub fn merged(atlas: Atlas, style: Style) -> Report {
   towns = List.filled_by(atlas.names.size, town => town)
-  chart_of(atlas, towns, Distances.among(atlas.roads, towns), style)
+  Report { text: chart_of(atlas, towns, Distances.among(atlas.roads, towns), style) }
 }
 
 // What follows the triangle is in comments, so that the whole of it can be read as a chart.
