@@ -71,7 +71,7 @@ fn run(options: Options) -> Report {
   notes = Notes.of(atlas, findings, style.unit)
   match options.command {
     :check(_) => reports.check(atlas, notes)
-    :merge(_) => reports.merged(atlas, style)
+    :merge(_) => reports.merged(atlas, notes, style)
   }
 }
 

@@ -90,6 +90,29 @@ test "the tolerance and the margin can be chosen" with scenarios {
   })
 }
 
+test "a doubtful entry is marked in a triangle, and so is an estimate that uses it" with scenarios {
+  with_tool(() => {
+    stdout = """
+      units: miles
+      Ayr
+       10!  Bath
+       52?   20   Cork
+      ~40!  ~30    10   Dover
+      # ~ is an estimate, by the shortest chain of known entries.
+      # A marked distance rests on an entry that's in doubt:
+      # ! Ayr to Bath: the charts differ by more than 5%
+      #     10 mi in slip line 3, which is used
+      #     19 km (11.8 mi) in rival line 2
+      # ? Ayr to Cork: more than 20% longer than the 30 mi through Bath
+      #     52 mi in slip line 4
+      #     Ayr to Bath is 10 mi in slip line 3
+      #     Bath to Cork is 20 mi in slip line 4
+
+      """
+    expect run_command("merge slip rival south") == CommandResult { stdout }
+  })
+}
+
 fn refused(message: Str) -> CommandResult {
   CommandResult { exit_code: 2, stderr: "mileage: {message}\n" }
 }

@@ -1,6 +1,7 @@
 // Words each finding, and cites the lines of the charts that it's about.
 import ./allowances { Allowance }
 import ./atlas { Atlas, Pair, Reading }
+import ./distances { Distance }
 import ./findings { Findings, Suspect }
 import ./lengths { Unit }
 
@@ -30,6 +31,26 @@ pub fn Notes.of(atlas: Atlas, findings: Findings, unit: Unit) -> Notes {
   }
 
   Notes { by_pair }
+}
+
+// Returns the entries in doubt that this distance rests on: its own, or those along its chain.
+pub fn Notes.doubts_behind(self, pair: Pair, distance: Distance) -> List<Pair> {
+  entries: List<Pair> = match distance {
+    :charted(_) => [pair]
+    :estimate(chain) =>
+      List.filled_by(chain.towns.size - 1, at => Pair.of(chain.towns[at], chain.towns[at + 1]))
+    :unknown => []
+  }
+
+  entries.filter(entry => @by_pair.has(entry))
+}
+
+// Returns one mark for each kind of doubt about these entries.
+pub fn Notes.marks(self, entries: [Pair]) -> Text {
+  Doubt.all
+    .filter(doubt => entries.any(entry => @by_pair[entry].any(note => note.doubt == doubt)))
+    .map(doubt => doubt.mark)
+    .join("")
 }
 
 fn dispute_note(atlas: Atlas, pair: Pair, tolerance: Allowance, unit: Unit) -> Note {

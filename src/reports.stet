@@ -1,5 +1,5 @@
 // Words what each command prints.
-import ./atlas { Atlas }
+import ./atlas { Atlas, Pair }
 import ./charts { Shape }
 import ./distances { Distances }
 import ./lengths { Unit }
@@ -26,15 +26,15 @@ pub fn check(atlas: Atlas, notes: Notes) -> Report {
 }
 
 // A triangle of every town.
-pub fn merged(atlas: Atlas, style: Style) -> Report {
+pub fn merged(atlas: Atlas, notes: Notes, style: Style) -> Report {
   towns = List.filled_by(atlas.names.size, town => town)
-  Report { text: chart_of(atlas, towns, Distances.among(atlas.roads, towns), style) }
+  Report { text: chart_of(atlas, notes, towns, Distances.among(atlas.roads, towns), style) }
 }
 
 // What follows the triangle is in comments, so that the whole of it can be read as a chart.
-fn chart_of(atlas: Atlas, towns: [Town], distances: Distances, style: Style) -> Text {
+fn chart_of(atlas: Atlas, notes: Notes, towns: [Town], distances: Distances, style: Style) -> Text {
   names = towns.map(town => atlas.names[town])
-  var has_estimate = false, has_gap = false
+  var has_estimate = false, has_gap = false, cited = Set<Pair>()
   var text = triangle.draw(names, style.unit, style.shape, (row, column) => {
     distance = distances.between(towns[row], towns[column])
     match distance {
@@ -43,7 +43,9 @@ fn chart_of(atlas: Atlas, towns: [Town], distances: Distances, style: Style) -> 
       :unknown => has_gap = true
     }
 
-    Cell { number: distance.text(style.unit) }
+    doubts = notes.doubts_behind(Pair.of(towns[row], towns[column]), distance)
+    cited.extend(doubts)
+    Cell { number: distance.text(style.unit), marks: notes.marks(doubts) }
   })
 
   if has_estimate {
@@ -52,6 +54,15 @@ fn chart_of(atlas: Atlas, towns: [Town], distances: Distances, style: Style) -> 
 
   if has_gap {
     text.add("# - means that no chain of known entries joins the two towns.\n")
+  }
+
+  if not cited.is_empty() {
+    text.add("# A marked distance rests on an entry that's in doubt:\n")
+  }
+
+  for pair, pair_notes in notes.by_pair {
+    if not cited.has(pair) { continue }
+    for line in pair_notes.flat_map(note => note.lines()) { text.add("# {line}\n") }
   }
 
   text
