@@ -1,0 +1,71 @@
+// Reads an itinerary, and adds up its legs.
+import text_search
+import ./atlas { Atlas }
+import ./distances { Distance, Distances }
+import ./roads { Town }
+import ./syntax { Mistake }
+
+// Reads a town from each line. One that's repeated at once, as for a second night, is one stop.
+pub fn read_stops(atlas: Atlas, text: Str) -> List<Town> {
+  var stops = List<Town>()
+  for line in syntax.read_lines(text) {
+    name = syntax.join(line.words)
+    town = atlas.find(name) else fail Mistake { line: line.number, message: not_found(atlas, name) }
+    if stops.last() != town { stops.push(town) }
+  }
+
+  if stops.size < 2 {
+    fail Mistake { line: none, message: "a tour needs at least two towns, one on each line" }
+  }
+
+  stops
+}
+
+fn not_found(atlas: Atlas, name: Str) -> Text {
+  typed = text_search.fold(name)
+  hint = match atlas.names.first_where(other => text_search.fold(other).starts_with(typed)) {
+    some(other) => ". Did you mean \"{other}\"?"
+    none => ""
+  }
+
+  "no chart has \"{name}\"{hint}"
+}
+
+pub data Leg { from: Town, to: Town, distance: Distance }
+
+pub fn legs(stops: [Town], distances: Distances) -> List<Leg> {
+  require stops.size > 0
+  claim result.size == stops.size - 1
+  claim every at, leg in result { leg.from == stops[at] and leg.to == stops[at + 1] }
+
+  var all = List<Leg>()
+  for at in 1..stops.size {
+    (from, to) = (stops[at - 1], stops[at])
+    all.push(Leg { from, to, distance: distances.between(from, to) })
+  }
+
+  all
+}
+
+// `length` covers only the legs that have a distance.
+pub data Total { length: i128 = 0, estimated_legs: Int = 0, unknown_legs: Int = 0 }
+
+pub fn total(all: [Leg]) -> Total {
+  claim result.length == all.sum(leg => leg.distance.length() else 0)
+  claim result.estimated_legs == all.count(leg => leg.distance is :estimate(_))
+  claim result.unknown_legs == all.count(leg => leg.distance is :unknown)
+
+  var sum = Total {}
+  for leg in all {
+    match leg.distance {
+      :charted(length) => sum.length += length
+      :estimate(chain) => {
+        sum.length += chain.length
+        sum.estimated_legs += 1
+      }
+      :unknown => sum.unknown_legs += 1
+    }
+  }
+
+  sum
+}
