@@ -11,6 +11,7 @@ import ./lengths { Unit }
 import ./notes { Notes }
 import ./reports { Report, Style }
 import ./syntax { Mistake }
+import ./tours
 
 // Reads and merges the triangular distance charts of road atlases.
 // Where charts differ, the figure from the one that's named first is used.
@@ -25,8 +26,9 @@ data Options {
 }
 
 type Command =
-  | check(charts: ChartFiles)  // list likely copying errors
-  | merge(charts: ChartFiles)  // print one triangle of all the towns
+  | check(charts: ChartFiles)                            // list likely copying errors
+  | merge(charts: ChartFiles)                            // print one triangle of all the towns
+  | tour(itinerary: cli.FileOrDash, charts: ChartFiles)  // total a trip, and chart its stops
 
 type ChartFiles = List<cli.File> where it.size > 0
 
@@ -61,7 +63,7 @@ fn load_chart(file: cli.File) -> Chart {
 
 fn run(options: Options) -> Report {
   files = match options.command {
-    :check(named) | :merge(named) => named
+    :check(named) | :merge(named) | :tour(_, named) => named
   }
 
   all_charts = files.map(file => load_chart(file))
@@ -72,6 +74,10 @@ fn run(options: Options) -> Report {
   match options.command {
     :check(_) => reports.check(atlas, notes)
     :merge(_) => reports.merged(atlas, notes, style)
+    :tour(itinerary, _) => {
+      stops = load(itinerary.path(), itinerary.text(), text => tours.read_stops(atlas, text))
+      reports.tour(atlas, notes, stops, style)
+    }
   }
 }
 

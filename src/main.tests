@@ -113,6 +113,79 @@ test "a doubtful entry is marked in a triangle, and so is an estimate that uses 
   })
 }
 
+test "a tour has its legs, its total and a triangle of just its stops" with scenarios {
+  with_tool(() => {
+    write_file("trip", "Dover\nAyr\nCork\nDover\n")
+    stdout = """
+      Dover to Ayr   ~35 mi  estimate, through Cork
+      Ayr to Cork     25 mi
+      Cork to Dover   10 mi
+      Total          ~70 mi  1 leg is estimated
+
+      units: miles
+      Dover
+      ~35  Ayr
+       10   25  Cork
+      # ~ is an estimate, by the shortest chain of known entries.
+
+      """
+    expect run_command("tour trip north south") == CommandResult { stdout }
+  })
+}
+
+test "a tour cites the doubts that its stops depend on, and no others" with scenarios {
+  with_tool(() => {
+    stdout = """
+      Dover to Ayr  ~40 mi  ! estimate, through Cork, Bath
+      Total         ~40 mi  ! 1 leg is estimated
+
+      units: miles
+      Dover
+      ~40!  Ayr
+      # ~ is an estimate, by the shortest chain of known entries.
+      # A marked distance rests on an entry that's in doubt:
+      # ! Ayr to Bath: the charts differ by more than 5%
+      #     10 mi in slip line 3, which is used
+      #     19 km (11.8 mi) in rival line 2
+
+      """
+    expect run_command("tour - slip rival south", input: "Dover\nAyr") == CommandResult { stdout }
+  })
+}
+
+test "a tour with a leg that has no distance gets no total" with scenarios {
+  with_tool(() => {
+    stdout = """
+      Ayr to Bath    10 mi
+      Bath to Uig        -  no chain of known entries
+      Total        unknown  1 leg has no distance, and the rest come to 10 mi
+
+      units: miles
+      Ayr
+      10  Bath
+       -   -  Uig
+      # - means that no chain of known entries joins the two towns.
+
+      """
+    expect run_command("tour - north island", input: "Ayr\nBath\nUig")
+      == CommandResult { exit_code: 1, stdout }
+  })
+}
+
+test "a total is rounded once, so errors don't build up over the legs" with scenarios {
+  with_tool(() => {
+    result = run_command("tour - island --units miles", input: "Uig\nWick\n".repeat(50))
+    expect result.stdout.contains("Total        307.6 mi\n")  // 99 times 3.1 would be 306.9.
+  })
+}
+
+test "a stop that no chart has is named" with scenarios {
+  with_tool(() => {
+    write_file("trip", "Ayr\nYork")
+    expect run_command("tour trip north") == refused(`trip line 2: no chart has "York"`)
+  })
+}
+
 fn refused(message: Str) -> CommandResult {
   CommandResult { exit_code: 2, stderr: "mileage: {message}\n" }
 }

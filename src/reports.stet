@@ -1,10 +1,12 @@
 // Words what each command prints.
+import unicode
 import ./atlas { Atlas, Pair }
 import ./charts { Shape }
 import ./distances { Distances }
 import ./lengths { Unit }
 import ./notes { Notes }
 import ./roads { Town }
+import ./tours { Leg }
 import ./triangle { Cell }
 
 pub data Style { unit: Unit, shape: Shape }
@@ -30,6 +32,60 @@ pub fn merged(atlas: Atlas, notes: Notes, style: Style) -> Report {
   towns = List.filled_by(atlas.names.size, town => town)
   Report { text: chart_of(atlas, notes, towns, Distances.among(atlas.roads, towns), style) }
 }
+
+// The legs, their total, and a triangle of just the stops, in the order of their first visits.
+pub fn tour(atlas: Atlas, notes: Notes, stops: [Town], style: Style) -> Report {
+  towns = Set.of(stops).keys()
+  distances = Distances.among(atlas.roads, towns)
+  legs = tours.legs(stops, distances)
+
+  var rows = List<List<Text>>(), all_doubts = List<Pair>()
+  for leg in legs {
+    doubts = notes.doubts_behind(Pair.of(leg.from, leg.to), leg.distance)
+    all_doubts.extend(doubts)
+    rows.push([
+      "{atlas.names[leg.from]} to {atlas.names[leg.to]}",
+      if leg.distance is :unknown {
+        "-"
+      } else {
+        "{leg.distance.text(style.unit)} {style.unit.symbol}"
+      },
+      remark(notes.marks(doubts), explanation(atlas, leg)),
+    ])
+  }
+
+  total = tours.total(legs)
+  rows.push(total_row(total, notes.marks(all_doubts), style.unit))
+  var text = unicode.format_table(rows, [:left, :right])
+  text.add("\n{chart_of(atlas, notes, towns, distances, style)}")
+  Report { text, needs_attention: total.unknown_legs > 0 }
+}
+
+fn explanation(atlas: Atlas, leg: Leg) -> Text {
+  match leg.distance {
+    :charted(_) => ""
+    :estimate(chain) => {
+      towns = if chain.towns[0] == leg.from { chain.towns } else { chain.towns.reversed() }
+      "estimate, through {towns[1..towns.size - 1].map(town => atlas.names[town]).join(", ")}"
+    }
+    :unknown => "no chain of known entries"
+  }
+}
+
+// A sum that leaves out a leg is never shown as the total.
+fn total_row(total: tours.Total, marks: Str, unit: Unit) -> List<Text> {
+  is_estimate = total.estimated_legs > 0
+  sum = "{if is_estimate { "~" } else { "" }}{unit.show(total.length)}"
+  if total.unknown_legs > 0 {
+    missing = total.unknown_legs.with_noun("leg has", "legs have")
+    return ["Total", "unknown", remark(marks, "{missing} no distance, and the rest come to {sum}")]
+  }
+
+  estimated = total.estimated_legs.with_noun("leg is", "legs are")
+  ["Total", sum, remark(marks, if is_estimate { "{estimated} estimated" } else { "" })]
+}
+
+fn remark(marks: Str, words: Str) -> Text { "{marks} {words}".trim() }
 
 // What follows the triangle is in comments, so that the whole of it can be read as a chart.
 fn chart_of(atlas: Atlas, notes: Notes, towns: [Town], distances: Distances, style: Style) -> Text {
