@@ -12,14 +12,17 @@ pub data Shortcut { via: Town, length: Length }
 // The figures for one pair of towns that are much longer than going through a third.
 pub data Suspect { readings: List<Reading>, shortcut: Shortcut }
 
-pub data Findings { limits: Limits, disputes: Set<Pair>, suspects: Map<Pair, Suspect> }
+pub data Findings {
+  limits: Limits,
+  disputes: Set<Pair>,
+  suspects: Map<Pair, Suspect>,
+  shared_steps: Map<Pair, Int>,  // entries that are in several suspects' shortcuts, and how many
+}
 
 pub fn Findings.of(atlas: Atlas, limits: Limits) -> Findings {
-  Findings {
-    limits,
-    disputes: find_disputes(atlas, limits.tolerance),
-    suspects: find_suspects(atlas, limits.margin),
-  }
+  disputes = find_disputes(atlas, limits.tolerance)
+  suspects = find_suspects(atlas, limits.margin)
+  Findings { limits, disputes, suspects, shared_steps: find_shared_steps(suspects) }
 }
 
 spec fn any_two_disagree(readings: [Reading], tolerance: Allowance) -> Bool {
@@ -130,4 +133,17 @@ fn find_suspects(atlas: Atlas, margin: Allowance) -> Map<Pair, Suspect> {
   }
 
   suspects
+}
+
+// A figure that has lost a digit isn't flagged itself. It makes good entries look too long, and
+// what gives it away is that their shortcuts all use it.
+fn find_shared_steps(suspects: Map<Pair, Suspect>) -> Map<Pair, Int> {
+  var counts = Map<Pair, Int>()
+  for pair, suspect in suspects {
+    counts.increment(Pair.of(pair.first, suspect.shortcut.via))
+    counts.increment(Pair.of(pair.second, suspect.shortcut.via))
+  }
+
+  counts.retain((_, count) => count >= 2)
+  counts
 }

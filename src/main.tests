@@ -78,6 +78,16 @@ test "check cites both charts of a disagreement, and all sides of a shortcut" wi
   })
 }
 
+test "a figure that has lost a digit is named first, and marked in a tour" with scenarios {
+  with_tool(() => {
+    write_file("short", "units: km\nA\n100 B\n200 10 C\n300 200 100 D")
+    stdout = run_command("check short").stdout
+    expect stdout.starts_with("? B to C: may be too short, as it makes 2 others look too long\n")
+    expect stdout.ends_with("3 to look up again.\n")
+    expect run_command("tour - short", input: "B\nC").stdout.starts_with("B to C  10 km  ?\n")
+  })
+}
+
 test "the tolerance and the margin can be chosen" with scenarios {
   with_tool(() => {
     expect run_command("check north rival --tolerance 18%").exit_code == 1

@@ -25,6 +25,11 @@ pub fn Notes.of(atlas: Atlas, findings: Findings, unit: Unit) -> Notes {
     by_pair.get_or_insert(pair, []).push(dispute_note(atlas, pair, findings.limits.tolerance, unit))
   }
 
+  // These come before the long entries, since mending one of them clears several of those.
+  for pair, count in findings.shared_steps {
+    by_pair.get_or_insert(pair, []).push(too_short_note(atlas, pair, count, unit))
+  }
+
   for pair, suspect in findings.suspects {
     note = too_long_note(atlas, pair, suspect, findings.limits.margin, unit)
     by_pair.get_or_insert(pair, []).push(note)
@@ -77,6 +82,11 @@ fn too_long_note(
   }
 
   Note { doubt: :suspect, heading, details }
+}
+
+fn too_short_note(atlas: Atlas, pair: Pair, count: Int, unit: Unit) -> Note {
+  heading = "{pair_name(atlas, pair)}: may be too short, as it makes {count} others look too long"
+  Note { doubt: :suspect, heading, details: [citation(atlas.readings[pair][0], unit)] }
 }
 
 fn pair_name(atlas: Atlas, pair: Pair) -> Text {
