@@ -88,6 +88,20 @@ test "a figure that has lost a digit is named first, and marked in a tour" with 
   })
 }
 
+test "check points out a town that's spelled two ways" with scenarios {
+  with_tool(() => {
+    write_file("dotted", "units: km\nCork. 5\nEnnis")
+    stdout = """
+      ? "Cork" and "Cork." are taken as different towns
+          If they're the same, spell them alike, so that the charts are joined there
+
+      Checked 4 distances among 5 towns: 1 to look up again.
+
+      """
+    expect run_command("check north dotted") == CommandResult { exit_code: 1, stdout }
+  })
+}
+
 test "the tolerance and the margin can be chosen" with scenarios {
   with_tool(() => {
     expect run_command("check north rival --tolerance 18%").exit_code == 1

@@ -4,6 +4,7 @@ import ./atlas { Atlas, Pair }
 import ./charts { Shape }
 import ./distances { Distances }
 import ./lengths { Unit }
+import ./lookalikes
 import ./notes { Notes }
 import ./roads { Town }
 import ./tours { Leg }
@@ -20,7 +21,13 @@ pub fn check(atlas: Atlas, notes: Notes) -> Report {
     for note in pair_notes { text.add("{note.lines().join("\n")}\n\n") }
   }
 
-  doubtful = notes.by_pair.size
+  alike = lookalikes.groups(atlas.names)
+  for group in alike {
+    text.add("? {group.map(name => "\"{name}\"").join(" and ")} are taken as different towns\n")
+    text.add("    If they're the same, spell them alike, so that the charts are joined there\n\n")
+  }
+
+  doubtful = notes.by_pair.size + alike.size
   verdict = if doubtful == 0 { "none is in doubt" } else { "{doubtful} to look up again" }
   text.add("Checked {atlas.readings.size.with_noun("distance", "distances")} among ")
   text.add("{atlas.names.size.with_noun("town", "towns")}: {verdict}.\n")
