@@ -1,5 +1,6 @@
 // These tests run the real main on a simulated machine.
 import server/scenarios { CommandResult, run_command, start_command, write_file }
+import ./model { Drawn, Town, Towns }
 
 const north = "units: miles\nAyr\n10 Bath\n25 20 Cork\n"
 const south = "units: km\nCork 16.1\nDover\n"
@@ -233,4 +234,92 @@ test "a reader that goes away ends the tool with 141" with scenarios {
     process.close_output()
     expect process.wait_for_exit(1m) == 141
   })
+}
+
+// Writes the charts, and returns the arguments that name them.
+fn write_charts(drawn: [Drawn]) -> Text {
+  var arguments = "--units km"
+  for index, chart in drawn {
+    write_file("c{index}", chart.file_text())
+    arguments.add(" c{index}")
+  }
+
+  arguments
+}
+
+test "check reports just what the model does" (drawn: [Drawn; 3]) with scenarios {
+  with_tool(() => {
+    result = run_command("check {write_charts(drawn)}")
+    paragraphs = result.stdout.split_text("\n\n").map(paragraph => "{paragraph}")
+    expect result.exit_code == if paragraphs.size > 1 { 1 } else { 0 }
+
+    towns = model.distinct(drawn.flat_map(chart => chart.listed))
+    for at, to in towns {
+      for from in towns[..at] {
+        pair = "{from.name} to {to.name}"
+        dispute = paragraphs.first_where(text => text.starts_with("! {pair}: the charts differ"))
+        expect (dispute is not none) == model.is_disputed(drawn, from, to)
+        if dispute is some(text) {
+          expect model.given(drawn, from, to).all(one => text.contains("\n    {one.citation}"))
+        }
+
+        flag = paragraphs.first_where(text => text.starts_with("? {pair}: more than 20% longer"))
+        expect model.given(drawn, from, to)
+            .filter(one => flag is some(text) and text.contains("\n    {one.citation}"))
+          == model.too_long(drawn, from, to)
+      }
+    }
+  })
+}
+
+test "a tour's legs, total and triangle are the model's" (drawn: [Drawn; 3], plan: Towns)
+    with scenarios {
+  var stops = plan.filter(town => drawn.any(chart => chart.listed.has(town)))
+  stops.dedup()
+  lengths = model.all_distances(drawn)
+
+  with_tool(() => {
+    result =
+      run_command("tour - {write_charts(drawn)}", input: stops.map(town => town.name).join("\n"))
+    if stops.size < 2 {
+      expect result == refused("-: a tour needs at least two towns, one on each line")
+      return
+    }
+
+    lines = result.stdout.lines().map(line => line.words().map(word => "{word}"))
+    var total: Int? = 0, tilde = ""
+    for at in 1..stops.size {
+      (from, to) = (stops[at - 1], stops[at])
+      expect lines[at - 1][..4].join(" ")
+        == "{from.name} to {to.name} {modeled_cell(drawn, from, to)}"
+      total = if total is some(sum) and lengths.get((from, to)) is some(leg) {
+        sum + leg
+      } else {
+        none
+      }
+
+      if model.known(drawn, from, to) is none { tilde = "~" }
+    }
+
+    expect lines[stops.size - 1][1]
+      == if total is some(sum) { "{tilde}{model.km(sum)}" } else { "unknown" }
+    expect result.exit_code == if total is none { 1 } else { 0 }
+
+    towns = model.distinct(stops)
+    for row, from in towns {
+      printed = lines[stops.size + 2 + row]
+      expect printed.map(word => "{word.trim_chars(ascii_set("!?"))}")
+        == towns[..row].map(to => modeled_cell(drawn, from, to)) + ["{from.name}"]
+      for column, to in towns[..row] {
+        if model.known(drawn, from, to) is none { continue }
+        expect printed[column].has('!') == model.is_disputed(drawn, from, to)
+        expect printed[column].has('?') or model.too_long(drawn, from, to).is_empty()
+      }
+    }
+  })
+}
+
+fn modeled_cell(drawn: [Drawn], from: Town, to: Town) -> Text {
+  length = model.all_distances(drawn).get((from, to)) else return "-"
+  if model.known(drawn, from, to) is none { "~{model.km(length)}" } else { model.km(length) }
 }
