@@ -19,3 +19,20 @@
 6. Our total is the sum of all our legs. If one has no distance, we're told so, and get no total.
 7. A chart with a figure too many or too few in a row is refused, and never read with its columns
    shifted.
+
+## Other rules
+- A figure is from 0.1 to 99,999.9, with at most one decimal place. 1,204 is accepted, while 0, 12,5
+  and 1.204 are refused. `?` and long dashes are gaps, like `-`.
+- A chart has to state its units, and can't list a town twice. Files are UTF-8.
+- Names match whatever their case and spacing, and are printed as they were first spelled. Names that
+  differ in accents or punctuation are different towns, and `check` points them out.
+- A percentage is of the shorter distance. A difference of exactly the tolerance or margin passes.
+- Every chart's figure is checked against third towns, by way of the figures that are in use. A pair
+  is marked `?` even if the long figure is one that an earlier chart overrides.
+- An entry "may be too short" if it's in the best shortcut for two or more flagged pairs.
+- A total is rounded once, so it may differ slightly from the sum of the printed legs.
+- A tour returns home only if the itinerary says so. A town on two lines in a row is one stop, and
+  a tour needs two. A stop that no chart has is refused. An itinerary of `-` is standard input.
+- A tour's triangle has each stop once, in order of first visit, and cites only the doubts behind it.
+- A printed triangle can be read back as a chart. Its estimates are then gaps, its `!` and `?` are
+  ignored, and converted figures stay rounded, so keep the original charts.

@@ -1,0 +1,6 @@
+Newcastle
+Edinburgh
+Aberdeen
+Fort William
+Glasgow
+Edinburgh

@@ -1,0 +1,35 @@
+#!/bin/sh
+# Runs each command on far more towns than an atlas has: 20 overlapping charts of 100 towns each.
+# The 1,050 towns lie along one road, 1 km apart, so every right answer is known.
+set -eu
+
+awk 'BEGIN {
+  for (chart = 0; chart < 20; chart++) {
+    file = "chart" chart
+    print "units: km" > file
+    for (row = 0; row < 100; row++) {
+      for (column = 0; column < row; column++) printf "%d ", row - column > file
+      print "T" (chart * 50 + row) > file
+    }
+    close(file)
+  }
+  for (town = 0; town < 1050; town++) print "T" town > "trip"
+  print "T0" > "trip"
+}'
+
+"$PROGRAM" check chart* > out
+grep -qx 'Checked 75725 distances among 1050 towns: none is in doubt.' out
+
+"$PROGRAM" tour trip chart* > out
+grep -qE '^Total +~2098 km  1 leg is estimated$' out
+
+"$PROGRAM" merge chart* > out
+awk '/T[0-9]+$/ {
+  town[count++] = substr($NF, 2)
+  if (NF != count) exit 1
+  for (column = 1; column < NF; column++) {
+    expected = town[count - 1] - town[column - 1]
+    sub("~", "", $column)
+    if ($column + 0 != (expected < 0 ? -expected : expected)) exit 1
+  }
+} END { if (count != 1050) exit 1 }' out
