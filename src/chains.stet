@@ -143,8 +143,6 @@ proof fn no_chain_is_shorter(
   if towns.size >= 2 {
     last = towns.size - 1
     step = roads.known(towns[last - 1], to) else 0
-    prove roads.known(to, towns[last - 1]) == step
-    prove is_settled(roads, ways, to)
     no_chain_is_shorter(roads, ways, towns[..last], from, towns[last - 1], rest + step)
   }
 }

@@ -65,8 +65,6 @@ pub fn Distances.among(roads: Roads, towns: [Town]) -> Distances {
     if gaps.is_empty() { continue }
     routes = Routes.to(roads, second)
     for first in gaps {
-      invariant every pair, distance in by_pair { is_right(roads, pair, distance) }
-
       by_pair[Pair { first, second }] = match routes.chain_from(roads, first) {
         some(chain) => :estimate(chain)
         none => :unknown

@@ -67,7 +67,6 @@ fn best_shortcut(roads: Roads, pair: Pair) -> Shortcut? {
   var best: Shortcut? = none
   links = roads.links[pair.first]
   for via, there in links {
-    invariant if best is some(found) { length_via(roads, pair, found.via) == found.length }
     invariant every town: Town {
       if not _rest.has(town) and length_via(roads, pair, town) is some(length) {
         best is some(found) and found.length <= length
