@@ -18,7 +18,7 @@ awk 'BEGIN {
 }'
 
 "$PROGRAM" check chart* > out
-grep -qx 'Checked 75725 distances among 1050 towns: none is in doubt.' out
+grep -qx 'Checked 75,725 distances among 1,050 towns: none is in doubt.' out
 
 "$PROGRAM" tour trip chart* > out
 grep -qE '^Total +~2098 km  1 leg is estimated$' out
