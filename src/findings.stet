@@ -19,7 +19,17 @@ pub data Findings {
   shared_steps: Map<Pair, Int>,  // entries that are in several suspects' shortcuts, and how many
 }
 
+// These are just the doubts that the atlas gives rise to, by these limits.
+pub spec fn Findings.are_for(self, atlas: Atlas, limits: Limits) -> Bool {
+  @limits == limits
+    and are_disputes(atlas, limits.tolerance, @disputes)
+    and are_suspects(atlas, limits.margin, @suspects)
+    and are_shared_steps(@suspects, @shared_steps)
+}
+
 pub fn Findings.of(atlas: Atlas, limits: Limits) -> Findings {
+  claim result.are_for(atlas, limits)
+
   disputes = find_disputes(atlas, limits.tolerance)
   suspects = find_suspects(atlas, limits.margin)
   Findings { limits, disputes, suspects, shared_steps: find_shared_steps(suspects) }
@@ -38,11 +48,15 @@ fn is_disputed(readings: [Reading], tolerance: Allowance) -> Bool {
   readings.any(reading => tolerance.is_exceeded(reading.figure.length(), shortest.figure.length()))
 }
 
-fn find_disputes(atlas: Atlas, tolerance: Allowance) -> Set<Pair> {
-  claim every pair: Pair {
-    result.has(pair)
+spec fn are_disputes(atlas: Atlas, tolerance: Allowance, disputes: Set<Pair>) -> Bool {
+  every pair: Pair {
+    disputes.has(pair)
       == (atlas.readings.get(pair) is some(readings) and any_two_disagree(readings, tolerance))
   }
+}
+
+fn find_disputes(atlas: Atlas, tolerance: Allowance) -> Set<Pair> {
+  claim are_disputes(atlas, tolerance, result)
 
   var disputes = Set<Pair>()
   for pair, readings in atlas.readings {
@@ -88,7 +102,7 @@ spec fn is_too_long(roads: Roads, pair: Pair, reading: Reading, margin: Allowanc
   }
 }
 
-// It flags just the figures that are too long, and cites a shortcut that each of them exceeds.
+// It flags just the figures that are too long, and cites the best shortcut, which each exceeds.
 spec fn is_verdict(
   roads: Roads,
   pair: Pair,
@@ -99,6 +113,9 @@ spec fn is_verdict(
   match verdict {
     none => every reading in readings { not is_too_long(roads, pair, reading, margin) }
     some(suspect) => length_via(roads, pair, suspect.shortcut.via) == suspect.shortcut.length
+      and (every via: Town {
+        if length_via(roads, pair, via) is some(length) { suspect.shortcut.length <= length }
+      })
       and suspect.readings.size > 0
       and (every reading in suspect.readings {
         readings.has(reading) and margin.is_beyond(reading.figure.length(), suspect.shortcut.length)
@@ -119,26 +136,58 @@ fn judge(roads: Roads, pair: Pair, readings: [Reading], margin: Allowance) -> Su
 }
 
 // Every chart's figure is judged, including one that an earlier chart overrides.
-fn find_suspects(atlas: Atlas, margin: Allowance) -> Map<Pair, Suspect> {
-  claim every pair, readings in atlas.readings {
-    is_verdict(atlas.roads, pair, readings, margin, result.get(pair))
-  }
+spec fn are_suspects(atlas: Atlas, margin: Allowance, suspects: Map<Pair, Suspect>) -> Bool {
+  (every pair, _ in suspects { atlas.readings.has(pair) })
+    and every pair, readings in atlas.readings {
+      is_verdict(atlas.roads, pair, readings, margin, suspects.get(pair))
+    }
+}
 
-  claim every pair, _ in result { atlas.readings.has(pair) }
+fn find_suspects(atlas: Atlas, margin: Allowance) -> Map<Pair, Suspect> {
+  claim are_suspects(atlas, margin, result)
 
   var suspects = Map<Pair, Suspect>()
   for pair, readings in atlas.readings {
+    invariant every done, _ in suspects { atlas.readings.has(done) and not _rest.has(done) }
+    invariant every done, all in atlas.readings {
+      _rest.has(done) or is_verdict(atlas.roads, done, all, margin, suspects.get(done))
+    }
+
     if judge(atlas.roads, pair, readings, margin) is some(suspect) { suspects[pair] = suspect }
   }
 
   suspects
 }
 
+// How many times this entry is a step of a suspect's shortcut.
+spec fn times_used(all: [MapEntry<Pair, Suspect>], step: Pair) -> Int {
+  all.count(one => Pair.of(one.key.first, one.value.shortcut.via) == step)
+    + all.count(one => Pair.of(one.key.second, one.value.shortcut.via) == step)
+}
+
+spec fn are_shared_steps(suspects: Map<Pair, Suspect>, steps: Map<Pair, Int>) -> Bool {
+  every step: Pair {
+    match steps.get(step) {
+      some(count) => count == times_used(suspects.entry_list(), step) and count >= 2
+      none => times_used(suspects.entry_list(), step) < 2
+    }
+  }
+}
+
 // A figure that has lost a digit isn't flagged itself. It makes good entries look too long, and
 // what gives it away is that their shortcuts all use it.
 fn find_shared_steps(suspects: Map<Pair, Suspect>) -> Map<Pair, Int> {
+  claim are_shared_steps(suspects, result)
+
   var counts = Map<Pair, Int>()
+  spec var done = 0
   for pair, suspect in suspects {
+    invariant done == suspects.size - _rest.size()
+    invariant every step: Pair {
+      (counts.get(step) else 0) == times_used(suspects.entry_list()[..done], step)
+    }
+
+    spec done += 1
     counts.increment(Pair.of(pair.first, suspect.shortcut.via))
     counts.increment(Pair.of(pair.second, suspect.shortcut.via))
   }
