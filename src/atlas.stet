@@ -10,7 +10,11 @@ pub data Reading { figure: Figure, chart: Text, line: Int }
 // Two towns, with the lower number first, so that both directions have the same key.
 pub data Pair { first: Town, second: Town }
 
-pub fn Pair.of(a: Town, b: Town) -> Pair { Pair { first: min(a, b), second: max(a, b) } }
+pub fn Pair.of(a: Town, b: Town) -> Pair {
+  claim (result.first == a and result.second == b) or (result.first == b and result.second == a)
+
+  Pair { first: min(a, b), second: max(a, b) }
+}
 
 pub type Atlas {
   pub readonly names: List<Text> = [],  // as the first chart that has each town spells it

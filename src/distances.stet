@@ -43,16 +43,36 @@ pub spec fn Distances.are_for(self, roads: Roads) -> Bool {
   every pair, distance in @by_pair { is_right(roads, pair, distance) }
 }
 
+pub spec fn Distances.has(self, a: Town, b: Town) -> Bool { @by_pair.has(Pair.of(a, b)) }
+
+pub spec fn Distances.cover(self, towns: [Town]) -> Bool {
+  every a in towns {
+    every b in towns { a == b or @has(a, b) }
+  }
+}
+
+spec fn reach(by_pair: Map<Pair, Distance>, firsts: [Town], seconds: [Town]) -> Bool {
+  every second in seconds {
+    every first in firsts { first >= second or by_pair.has(Pair { first, second }) }
+  }
+}
+
 pub fn Distances.among(roads: Roads, towns: [Town]) -> Distances {
-  claim result.are_for(roads)
+  claim result.are_for(roads) and result.cover(towns)
 
   var by_pair = Map<Pair, Distance>()
-  for second in towns {
+  for done, second in towns {
     invariant every pair, distance in by_pair { is_right(roads, pair, distance) }
+    invariant reach(by_pair, towns, towns[..done])
 
     var gaps = List<Town>()
-    for first in towns {
+    for at, first in towns {
       invariant every pair, distance in by_pair { is_right(roads, pair, distance) }
+      invariant reach(by_pair, towns, towns[..done])
+      invariant every town in towns[..at] {
+        town >= second or gaps.has(town) or by_pair.has(Pair { first: town, second })
+      }
+
       invariant every town in gaps { roads.known(town, second) is none }
 
       if first >= second { continue }
@@ -64,7 +84,13 @@ pub fn Distances.among(roads: Roads, towns: [Town]) -> Distances {
 
     if gaps.is_empty() { continue }
     routes = Routes.to(roads, second)
-    for first in gaps {
+    for at, first in gaps {
+      invariant every pair, distance in by_pair { is_right(roads, pair, distance) }
+      invariant reach(by_pair, towns, towns[..done])
+      invariant every town in towns {
+        town >= second or gaps[at..].has(town) or by_pair.has(Pair { first: town, second })
+      }
+
       by_pair[Pair { first, second }] = match routes.chain_from(roads, first) {
         some(chain) => :estimate(chain)
         none => :unknown
@@ -75,8 +101,12 @@ pub fn Distances.among(roads: Roads, towns: [Town]) -> Distances {
   Distances { by_pair }
 }
 
-// The towns have to be two different ones of those that were given to `among`.
 pub fn Distances.between(self, from: Town, to: Town) -> read Distance {
+  proved require @has(from, to)
+  claim every roads: Roads {
+    if @are_for(roads) { is_right(roads, Pair.of(from, to), result) }
+  }
+
   @by_pair[Pair.of(from, to)]
 }
 

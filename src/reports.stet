@@ -42,6 +42,8 @@ pub fn merged(atlas: Atlas, notes: Notes, style: Style) -> Report {
 
 // The legs, their total, and a triangle of just the stops, in the order of their first visits.
 pub fn tour(atlas: Atlas, notes: Notes, stops: [Town], style: Style) -> Report {
+  proved require tours.is_tour(stops)
+
   towns = Set.of(stops).keys()
   distances = Distances.among(atlas.roads, towns)
   legs = tours.legs(stops, distances)
@@ -96,6 +98,8 @@ fn remark(marks: Str, words: Str) -> Text { "{marks} {words}".trim() }
 
 // What follows the triangle is in comments, so that the whole of it can be read as a chart.
 fn chart_of(atlas: Atlas, notes: Notes, towns: [Town], distances: Distances, style: Style) -> Text {
+  proved require distances.cover(towns) and towns.all_distinct(town => town)
+
   names = towns.map(town => atlas.names[town])
   var has_estimate = false, has_gap = false, cited = Set<Pair>()
   var text = triangle.draw(names, style.unit, style.shape, (row, column) => {

@@ -1,12 +1,19 @@
 // Reads an itinerary, and adds up its legs.
 import text_search
-import ./atlas { Atlas }
+import ./atlas { Atlas, Pair }
 import ./distances { Distance, Distances }
-import ./roads { Town }
+import ./roads { Roads, Town }
 import ./syntax { Mistake }
+
+// It has at least one leg, and each leg goes somewhere.
+pub spec fn is_tour(stops: [Town]) -> Bool {
+  stops.size >= 2 and every at in 1..stops.size { stops[at - 1] != stops[at] }
+}
 
 // Reads a town from each line. One that's repeated at once, as for a second night, is one stop.
 pub fn read_stops(atlas: Atlas, text: Str) -> List<Town> {
+  claim if succeeds { is_tour(result) }
+
   var stops = List<Town>()
   for line in syntax.read_lines(text) {
     name = syntax.join(line.words)
@@ -33,10 +40,22 @@ fn not_found(atlas: Atlas, name: Str) -> Text {
 
 pub data Leg { from: Town, to: Town, distance: Distance }
 
+// There's a leg from each stop to the next, with the right distance for those two.
+pub spec fn are_legs(roads: Roads, stops: [Town], all: [Leg]) -> Bool {
+  all.size == stops.size - 1 and every at, leg in all {
+    leg.from == stops[at]
+      and leg.to == stops[at + 1]
+      and distances.is_right(roads, Pair.of(leg.from, leg.to), leg.distance)
+  }
+}
+
 pub fn legs(stops: [Town], distances: Distances) -> List<Leg> {
-  require stops.size > 0
+  proved require is_tour(stops) and distances.cover(stops)
   claim result.size == stops.size - 1
   claim every at, leg in result { leg.from == stops[at] and leg.to == stops[at + 1] }
+  claim every roads: Roads {
+    if distances.are_for(roads) { are_legs(roads, stops, result) }
+  }
 
   var all = List<Leg>()
   for at in 1..stops.size {
