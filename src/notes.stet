@@ -19,27 +19,92 @@ pub fn Note.lines(self) -> List<Text> {
 // Only the entries that are in doubt are in `by_pair`.
 pub data Notes { by_pair: Map<Pair, List<Note>> }
 
+pub spec fn Notes.has(self, entry: Pair, doubt: Doubt) -> Bool {
+  @by_pair.get(entry) is some(all) and any note in all { note.doubt == doubt }
+}
+
+spec fn Notes.records(self, entry: Pair, is_disputed: Bool, is_suspect: Bool) -> Bool {
+  @has(entry, :disputed) == is_disputed
+    and @has(entry, :suspect) == is_suspect
+    and @by_pair.has(entry) == (is_disputed or is_suspect)
+}
+
+// An entry has a note of each kind just when something of that kind was found about it.
+pub spec fn Notes.are_for(self, findings: Findings) -> Bool {
+  every entry: Pair {
+    is_suspect = findings.suspects.has(entry) or findings.shared_steps.has(entry)
+    @records(entry, findings.disputes.has(entry), is_suspect)
+  }
+}
+
 pub fn Notes.of(atlas: Atlas, findings: Findings, unit: Unit) -> Notes {
-  var by_pair = Map<Pair, List<Note>>()
+  claim result.are_for(findings)
+
+  var notes = Notes { by_pair: Map() }
   for pair in findings.disputes {
-    by_pair.get_or_insert(pair, []).push(dispute_note(atlas, pair, findings.limits.tolerance, unit))
+    invariant every entry: Pair {
+      notes.records(entry, findings.disputes.has(entry) and not _rest.has(entry), false)
+    }
+
+    notes.add(pair, dispute_note(atlas, pair, findings.limits.tolerance, unit))
   }
 
   // These come before the long entries, since mending one of them clears several of those.
   for pair, count in findings.shared_steps {
-    by_pair.get_or_insert(pair, []).push(too_short_note(atlas, pair, count, unit))
+    invariant every entry: Pair {
+      is_short = findings.shared_steps.has(entry) and not _rest.has(entry)
+      notes.records(entry, findings.disputes.has(entry), is_short)
+    }
+
+    notes.add(pair, too_short_note(atlas, pair, count, unit))
   }
 
   for pair, suspect in findings.suspects {
-    note = too_long_note(atlas, pair, suspect, findings.limits.margin, unit)
-    by_pair.get_or_insert(pair, []).push(note)
+    invariant every entry: Pair {
+      is_long = findings.suspects.has(entry) and not _rest.has(entry)
+      notes.records(
+        entry,
+        findings.disputes.has(entry),
+        is_long or findings.shared_steps.has(entry),
+      )
+    }
+
+    notes.add(pair, too_long_note(atlas, pair, suspect, findings.limits.margin, unit))
   }
 
-  Notes { by_pair }
+  notes
 }
 
-// Returns the entries in doubt that this distance rests on: its own, or those along its chain.
+fn Notes.add(edit self, pair: Pair, take note: Note) {
+  claim every entry: Pair {
+    @by_pair.has(entry) == (entry == pair or (old @by_pair).has(entry))
+  }
+
+  claim every entry: Pair, doubt: Doubt {
+    @has(entry, doubt)
+      == ((entry == pair and doubt == old note.doubt) or (old self).has(entry, doubt))
+  }
+
+  @by_pair.get_or_insert(pair, []).push(note)
+}
+
+// The distance for `pair` is made from this entry: its own, or one along its chain.
+pub spec fn rests_on(pair: Pair, distance: Distance, entry: Pair) -> Bool {
+  match distance {
+    :charted(_) => entry == pair
+    :estimate(chain) => any at in 1..chain.towns.size {
+      entry == Pair.of(chain.towns[at - 1], chain.towns[at])
+    }
+    :unknown => false
+  }
+}
+
+// Returns the entries in doubt that this distance rests on.
 pub fn Notes.doubts_behind(self, pair: Pair, distance: Distance) -> List<Pair> {
+  claim every entry: Pair {
+    result.has(entry) == (rests_on(pair, distance, entry) and @by_pair.has(entry))
+  }
+
   entries: List<Pair> = match distance {
     :charted(_) => [pair]
     :estimate(chain) =>
@@ -50,8 +115,18 @@ pub fn Notes.doubts_behind(self, pair: Pair, distance: Distance) -> List<Pair> {
   entries.filter(entry => @by_pair.has(entry))
 }
 
+pub spec fn are_marks(marks: [u8], is_disputed: Bool, is_suspect: Bool) -> Bool {
+  marks == (if is_disputed { "!" } else { "" }) + (if is_suspect { "?" } else { "" })
+}
+
 // Returns one mark for each kind of doubt about these entries.
 pub fn Notes.marks(self, entries: [Pair]) -> Text {
+  claim are_marks(
+    result,
+    any entry in entries { @has(entry, :disputed) },
+    any entry in entries { @has(entry, :suspect) },
+  )
+
   Doubt.all
     .filter(doubt => entries.any(entry => @by_pair[entry].any(note => note.doubt == doubt)))
     .map(doubt => doubt.mark)
@@ -59,6 +134,8 @@ pub fn Notes.marks(self, entries: [Pair]) -> Text {
 }
 
 fn dispute_note(atlas: Atlas, pair: Pair, tolerance: Allowance, unit: Unit) -> Note {
+  claim result.doubt == :disputed
+
   var details = atlas.readings[pair].map(reading => citation(reading, unit))
   details[0].add(", which is used")
   heading = "{pair_name(atlas, pair)}: the charts differ by more than {tolerance}"
@@ -72,6 +149,8 @@ fn too_long_note(
   margin: Allowance,
   unit: Unit,
 ) -> Note {
+  claim result.doubt == :suspect
+
   via = suspect.shortcut.via
   heading = "{pair_name(atlas, pair)}: more than {margin} longer than the "
     + "{unit.show(suspect.shortcut.length)} through {atlas.names[via]}"
@@ -85,6 +164,8 @@ fn too_long_note(
 }
 
 fn too_short_note(atlas: Atlas, pair: Pair, count: Int, unit: Unit) -> Note {
+  claim result.doubt == :suspect
+
   heading = "{pair_name(atlas, pair)}: may be too short, as it makes {count} others look too long"
   Note { doubt: :suspect, heading, details: [citation(atlas.readings[pair][0], unit)] }
 }
