@@ -18,6 +18,11 @@ pub fn Distance.length(self) -> Length? {
 // Prints a bare number, with a ~ before an estimate.
 pub fn Distance.text(self, unit: Unit) -> Text {
   claim if self is :estimate(_) { result.starts_with("~") }
+  claim match self {
+    :charted(length) => result == unit.number(length)
+    :estimate(chain) => result[1..] == unit.number(chain.length)
+    :unknown => result == "-"
+  }
 
   match self {
     :charted(length) => unit.number(length)

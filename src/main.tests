@@ -138,6 +138,43 @@ test "a doubtful entry is marked in a triangle, and so is an estimate that uses 
   })
 }
 
+// Ayr, Bath, Cork, Dover and Ely are along one road. Its first step gets a !, and its last one gets
+// a ? for a second chart's figure, which is too long for the way through Fife.
+fn tour_of_doubtful_road(stops: Str) -> Text {
+  write_file("road", "units: km\nAyr\n10 Bath\n- 10 Cork\n- - 10 Dover\n- - - 10 Ely")
+  write_file("first", "units: km\nAyr 11\nBath")
+  write_file("last", "units: km\nDover 10.4 5\nEly 5.1\nFife")
+  run_command("tour - road first last --margin 0%", input: stops.replace(" ", "\n")).stdout
+}
+
+test "an estimate has the marks of every step, from its first to its last" with scenarios {
+  with_tool(() => {
+    start = """
+      Ayr to Ely  ~40 km  !? estimate, through Bath, Cork, Dover
+      Total       ~40 km  !? 1 leg is estimated
+
+      units: km
+      Ayr
+      ~40!?  Ely
+
+      """
+    expect tour_of_doubtful_road("Ayr Ely").starts_with(start)
+  })
+}
+
+test "a total has the marks of every leg" with scenarios {
+  with_tool(() => {
+    start = """
+      Ayr to Bath     10 km  !
+      Bath to Ely    ~30 km  ? estimate, through Cork, Dover
+      Ely to Fife    5.1 km
+      Total        ~45.1 km  !? 1 leg is estimated
+
+      """
+    expect tour_of_doubtful_road("Ayr Bath Ely Fife").starts_with(start)
+  })
+}
+
 test "a tour has its legs, its total and a triangle of just its stops" with scenarios {
   with_tool(() => {
     write_file("trip", "Dover\nAyr\nCork\nDover\n")

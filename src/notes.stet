@@ -99,6 +99,11 @@ pub spec fn rests_on(pair: Pair, distance: Distance, entry: Pair) -> Bool {
   }
 }
 
+// The distance for `pair` rests on an entry that has this kind of doubt.
+pub spec fn Notes.affect(self, pair: Pair, distance: Distance, doubt: Doubt) -> Bool {
+  any entry: Pair { rests_on(pair, distance, entry) and @has(entry, doubt) }
+}
+
 // Returns the entries in doubt that this distance rests on.
 pub fn Notes.doubts_behind(self, pair: Pair, distance: Distance) -> List<Pair> {
   claim every entry: Pair {

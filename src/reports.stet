@@ -2,10 +2,10 @@
 import unicode
 import ./atlas { Atlas, Pair }
 import ./charts { Shape }
-import ./distances { Distances }
+import ./distances { Distance, Distances, is_right }
 import ./lengths { Unit }
 import ./lookalikes
-import ./notes { Notes }
+import ./notes { Doubt, Notes, are_marks, rests_on }
 import ./roads { Town }
 import ./tours { Leg }
 import ./triangle { Cell }
@@ -16,6 +16,8 @@ pub data Report { text: Text, needs_attention: Bool = false }
 
 // Every likely copying error, and then a count.
 pub fn check(atlas: Atlas, notes: Notes) -> Report {
+  claim if not notes.by_pair.is_empty() { result.needs_attention }
+
   var text = ""
   for _, pair_notes in notes.by_pair {
     for note in pair_notes { text.add("{note.lines().join("\n")}\n\n") }
@@ -43,31 +45,55 @@ pub fn merged(atlas: Atlas, notes: Notes, style: Style) -> Report {
 // The legs, their total, and a triangle of just the stops, in the order of their first visits.
 pub fn tour(atlas: Atlas, notes: Notes, stops: [Town], style: Style) -> Report {
   proved require tours.is_tour(stops)
+  claim before rows_of(_, _, legs, _) { tours.are_legs(atlas.roads, stops, legs) }
 
   towns = Set.of(stops).keys()
   distances = Distances.among(atlas.roads, towns)
   legs = tours.legs(stops, distances)
-
-  var rows = List<List<Text>>(), all_doubts = List<Pair>()
-  for leg in legs {
-    doubts = notes.doubts_behind(Pair.of(leg.from, leg.to), leg.distance)
-    all_doubts.extend(doubts)
-    rows.push([
-      "{atlas.names[leg.from]} to {atlas.names[leg.to]}",
-      if leg.distance is :unknown {
-        "-"
-      } else {
-        "{leg.distance.text(style.unit)} {style.unit.symbol}"
-      },
-      remark(notes.marks(doubts), explanation(atlas, leg)),
-    ])
-  }
-
-  total = tours.total(legs)
-  rows.push(total_row(total, notes.marks(all_doubts), style.unit))
-  var text = unicode.format_table(rows, [:left, :right])
+  rows = rows_of(atlas, notes, legs, style.unit)
+  var text = unicode.format_table(rows.map(row => row.columns()), [:left, :right])
   text.add("\n{chart_of(atlas, notes, towns, distances, style)}")
-  Report { text, needs_attention: total.unknown_legs > 0 }
+  Report { text, needs_attention: legs.any(leg => leg.distance is :unknown) }
+}
+
+// A line of a tour's table.
+data Row { label: Text, amount: Text, marks: Text, remark: Text }
+
+fn Row.columns(self) -> List<Text> { [@label, @amount, "{@marks} {@remark}".trim()] }
+
+// The distance has a mark for each kind of doubt about any entry that it's made from, and no other.
+spec fn is_marked(notes: Notes, pair: Pair, distance: Distance, marks: Str) -> Bool {
+  are_marks(marks, notes.affect(pair, distance, :disputed), notes.affect(pair, distance, :suspect))
+}
+
+spec fn is_total_marked(notes: Notes, legs: [Leg], marks: Str) -> Bool {
+  are_marks(
+    marks,
+    any leg in legs { notes.affect(leg.pair(), leg.distance, :disputed) },
+    any leg in legs { notes.affect(leg.pair(), leg.distance, :suspect) },
+  )
+}
+
+// A row for each leg, and then one for the total of them all.
+fn rows_of(atlas: Atlas, notes: Notes, legs: [Leg], unit: Unit) -> List<Row> {
+  claim result.size == legs.size + 1
+  claim every at, leg in legs { result[at] == leg_row(atlas, notes, leg, unit) }
+  claim result[legs.size] == total_row(notes, legs, unit)
+
+  legs.map(leg => leg_row(atlas, notes, leg, unit)) + [total_row(notes, legs, unit)]
+}
+
+fn leg_row(atlas: Atlas, notes: Notes, leg: Leg, unit: Unit) -> Row {
+  claim is_marked(notes, leg.pair(), leg.distance, result.marks)
+  claim result.amount.starts_with(leg.distance.text(unit))
+
+  number = leg.distance.text(unit)
+  Row {
+    label: "{atlas.names[leg.from]} to {atlas.names[leg.to]}",
+    amount: if leg.distance is :unknown { number } else { "{number} {unit.symbol}" },
+    marks: notes.marks(notes.doubts_behind(leg.pair(), leg.distance)),
+    remark: explanation(atlas, leg),
+  }
 }
 
 fn explanation(atlas: Atlas, leg: Leg) -> Text {
@@ -81,24 +107,72 @@ fn explanation(atlas: Atlas, leg: Leg) -> Text {
   }
 }
 
-// A sum that leaves out a leg is never shown as the total.
-fn total_row(total: tours.Total, marks: Str, unit: Unit) -> List<Text> {
+fn total_row(notes: Notes, legs: [Leg], unit: Unit) -> Row {
+  claim is_total_marked(notes, legs, result.marks)
+
+  // A sum that leaves out a leg is never shown as the total, and an estimated one has a ~.
+  claim if legs.any(leg => leg.distance is :unknown) {
+    result.amount == "unknown"
+  } else {
+    tilde = if legs.any(leg => leg.distance is :estimate(_)) { "~" } else { "" }
+    result.amount == tilde + unit.show(legs.sum(leg => leg.distance.length() else 0))
+  }
+
+  marks = total_marks(notes, legs)
+  total = tours.total(legs)
   is_estimate = total.estimated_legs > 0
   sum = "{if is_estimate { "~" } else { "" }}{unit.show(total.length)}"
   if total.unknown_legs > 0 {
     missing = total.unknown_legs.with_noun("leg has", "legs have")
-    return ["Total", "unknown", remark(marks, "{missing} no distance, and the rest come to {sum}")]
+    remark = "{missing} no distance, and the rest come to {sum}"
+    return Row { label: "Total", amount: "unknown", marks, remark }
   }
 
   estimated = total.estimated_legs.with_noun("leg is", "legs are")
-  ["Total", sum, remark(marks, if is_estimate { "{estimated} estimated" } else { "" })]
+  remark = if is_estimate { "{estimated} estimated" } else { "" }
+  Row { label: "Total", amount: sum, marks, remark }
 }
 
-fn remark(marks: Str, words: Str) -> Text { "{marks} {words}".trim() }
+fn total_marks(notes: Notes, legs: [Leg]) -> Text {
+  claim is_total_marked(notes, legs, result)
+
+  var doubts = List<Pair>()
+  for at, leg in legs {
+    invariant every doubt: Doubt {
+      (any entry in doubts { notes.has(entry, doubt) })
+        == any done in legs[..at] { notes.affect(done.pair(), done.distance, doubt) }
+    }
+
+    doubts.extend(notes.doubts_behind(leg.pair(), leg.distance))
+  }
+
+  notes.marks(doubts)
+}
+
+// Adds the entries that the cell's marks come from to `cited`.
+fn cell_of(
+  notes: Notes,
+  pair: Pair,
+  distance: Distance,
+  unit: Unit,
+  edit cited: Set<Pair>,
+) -> Cell {
+  claim result.number == distance.text(unit) and is_marked(notes, pair, distance, result.marks)
+  claim every entry: Pair {
+    cited.has(entry)
+      == ((old cited).has(entry) or (rests_on(pair, distance, entry) and notes.by_pair.has(entry)))
+  }
+
+  doubts = notes.doubts_behind(pair, distance)
+  cited.extend(doubts)
+  Cell { number: distance.text(unit), marks: notes.marks(doubts) }
+}
 
 // What follows the triangle is in comments, so that the whole of it can be read as a chart.
 fn chart_of(atlas: Atlas, notes: Notes, towns: [Town], distances: Distances, style: Style) -> Text {
-  proved require distances.cover(towns) and towns.all_distinct(town => town)
+  proved require distances.are_for(atlas.roads) and distances.cover(towns)
+  proved require towns.all_distinct(town => town)
+  claim before cell_of(_, pair, distance, _, _) { is_right(atlas.roads, pair, distance) }
 
   names = towns.map(town => atlas.names[town])
   var has_estimate = false, has_gap = false, cited = Set<Pair>()
@@ -110,9 +184,7 @@ fn chart_of(atlas: Atlas, notes: Notes, towns: [Town], distances: Distances, sty
       :unknown => has_gap = true
     }
 
-    doubts = notes.doubts_behind(Pair.of(towns[row], towns[column]), distance)
-    cited.extend(doubts)
-    Cell { number: distance.text(style.unit), marks: notes.marks(doubts) }
+    cell_of(notes, Pair.of(towns[row], towns[column]), distance, style.unit, edit cited)
   })
 
   if has_estimate {

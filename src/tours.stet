@@ -40,6 +40,12 @@ fn not_found(atlas: Atlas, name: Str) -> Text {
 
 pub data Leg { from: Town, to: Town, distance: Distance }
 
+pub fn Leg.pair(self) -> Pair {
+  claim result.first == min(@from, @to) and result.second == max(@from, @to)
+
+  Pair.of(@from, @to)
+}
+
 // There's a leg from each stop to the next, with the right distance for those two.
 pub spec fn are_legs(roads: Roads, stops: [Town], all: [Leg]) -> Bool {
   all.size == stops.size - 1 and every at, leg in all {
