@@ -1,6 +1,6 @@
 // Reads one chart, which is a line of units and then a lower or an upper triangle.
 import unicode
-import ./lengths { Figure, Unit }
+import ./lengths { Figure, Tenths, Unit }
 import ./syntax { Line, Mistake, Word }
 
 // `row` and `column` are positions in the chart's list of towns.
@@ -19,12 +19,72 @@ pub fn read(name: Str, text: Str) -> Chart {
   lines = syntax.read_lines(text)
   heading = lines.first() else fail Mistake { line: none, message: "the chart is empty" }
   unit = read_unit(heading)
-  rows = lines[1..].map(line => read_row(line))
+  read_triangle(name, unit, lines[1..].map(line => read_row(line)))
+}
+
+// The row has a cell for each town above it or for each one below it, and no other.
+spec fn fits(row: Row, shape: Shape, above: Int, below: Int) -> Bool {
+  match shape {
+    :lower => row.before.size == above and row.after.size == 0
+    :upper => row.before.size == 0 and row.after.size == below
+  }
+}
+
+spec fn is_triangle(rows: [Row], shape: Shape) -> Bool {
+  every index, row in rows { fits(row, shape, index, rows.size - index - 1) }
+}
+
+// The cell where a row meets a column. Each row's town is in its own column, on the diagonal.
+spec fn cell_at(rows: [Row], index: Int, column: Int) -> Word? {
+  row = try rows.get(index)
+  if column < index { row.before.get(column) } else { row.after.get(column - index - 1) }
+}
+
+// The entry has the figure that's written where its row meets its column.
+spec fn is_in_place(rows: [Row], unit: Unit, entry: Entry) -> Bool {
+  cell_at(rows, entry.row, entry.column) is some(cell)
+    and not is_gap(cell.text)
+    and tenths_of(cell.text) == entry.figure.tenths
+    and entry.figure.unit == unit
+    and entry.line == rows[entry.row].line
+}
+
+// If there's a figure where this row meets this column, it has an entry.
+spec fn is_entered(rows: [Row], entries: [Entry], index: Int, column: Int) -> Bool {
+  if cell_at(rows, index, column) is some(cell) and not is_gap(cell.text) {
+    any entry in entries { entry.row == index and entry.column == column }
+  } else {
+    true
+  }
+}
+
+fn read_triangle(name: Str, unit: Unit, rows: [Row]) -> Chart {
+  // A row with a figure too many or too few is refused.
+  claim if succeeds { is_triangle(rows, :lower) or is_triangle(rows, :upper) }
+
+  // No figure is shifted, made up or lost.
+  claim if succeeds { result.towns == rows.map(row => row.town) }
+  claim if succeeds {
+    every entry in result.entries { is_in_place(rows, unit, entry) }
+  }
+
+  claim if succeeds {
+    every index in 0..rows.size {
+      every column: Int { is_entered(rows, result.entries, index, column) }
+    }
+  }
+
   top = rows.first() else fail Mistake { line: none, message: "the chart has no towns" }
   shape: Shape = if top.after.is_empty() { :lower } else { :upper }
 
   var entries = List<Entry>(), seen = Map<Text, Int>()
   for index, row in rows {
+    invariant every done in 0..index { fits(rows[done], shape, done, rows.size - done - 1) }
+    invariant every entry in entries { is_in_place(rows, unit, entry) }
+    invariant every done in 0..index {
+      every column: Int { is_entered(rows, entries, done, column) }
+    }
+
     key = unicode.name_key(row.town)
     if seen.get(key) is some(line) {
       fail Mistake { line: row.line, message: "{row.town} is already on line {line}" }
@@ -34,6 +94,14 @@ pub fn read(name: Str, text: Str) -> Chart {
     check_counts(row, shape, index, rows.size)
     first_column = if shape == :lower { 0 } else { index + 1 }
     for offset, cell in row.before + row.after {
+      invariant every entry in entries { is_in_place(rows, unit, entry) }
+      invariant every done in 0..=index {
+        every column: Int {
+          (done == index and column >= first_column + offset)
+            or is_entered(rows, entries, done, column)
+        }
+      }
+
       figure = read_cell(cell.text, unit, row.line) else continue
       entries.push(Entry { row: index, column: first_column + offset, figure, line: row.line })
     }
@@ -74,7 +142,18 @@ pub fn written_name(name: Str) -> Text {
   if needs_quotes { "\"{name}\"" } else { name }
 }
 
+// The row is all of the line's words in order, and no figure is taken as part of the town's name.
+spec fn is_split(words: [Word], row: Row) -> Bool {
+  (first, end) = (row.before.size, words.size - row.after.size)
+  first < end
+    and row.before == words[..first]
+    and row.after == words[end..]
+    and every word in words[first..end] { word.is_quoted or not is_like_figure(word.text) }
+}
+
 fn read_row(line: Line) -> Row {
+  claim if succeeds { result.line == line.number and is_split(line.words, result) }
+
   words = line.words
   (some(first), some(last)) = (
     words.find_where(word => not is_cell(word)),
@@ -93,6 +172,8 @@ fn read_row(line: Line) -> Row {
 
 // A row needs a cell for each town above it or for each one below it, or its columns would shift.
 fn check_counts(row: Row, shape: Shape, index: Size, row_count: Size) {
+  claim succeeds == fits(row, shape, index, row_count - index - 1)
+
   (before, after, rule) = match shape {
     :lower => (index, 0, "a lower triangle has one before the name for each town above")
     :upper =>
@@ -111,12 +192,21 @@ fn check_counts(row: Row, shape: Shape, index: Size, row_count: Size) {
   }
 }
 
+// A printed triangle has these marks after its doubtful figures.
+fn tenths_of(text: Str) -> Tenths? { lengths.read_tenths(text.trim_suffix("?").trim_suffix("!")) }
+
 // Returns none for a gap.
 fn read_cell(text: Str, unit: Unit, line: Int) -> Figure? {
+  claim if succeeds {
+    match result {
+      some(figure) => not is_gap(text) and tenths_of(text) == figure.tenths and figure.unit == unit
+      none => is_gap(text)
+    }
+  }
+
   if is_gap(text) { return none }
 
-  // A printed triangle has these marks after its doubtful figures.
-  tenths = lengths.read_tenths(text.trim_suffix("?").trim_suffix("!")) else {
+  tenths = tenths_of(text) else {
     message = "\"{text}\" isn't a distance such as 85, 12.5 or 1,204, below 100,000. "
       + "If it's part of a town's name, put the name in quotes"
     fail Mistake { line, message }

@@ -48,6 +48,81 @@ test "a row with a figure too few or too many is refused" {
   expect refusal("units: km\n1 B\n2 3 C").starts_with(`2: expected 0 distances before "B"`)
 }
 
+const names: List<Text> = ["Ayr", "Fort William", `"29 Palms"`, "Stoke - Trent", "Köln"]
+
+// The rows of a triangle, in which a name is one item. The figure 302 is in row 3 and column 2.
+fn rows_of(shape: Shape, count: Int) -> List<List<Text>> {
+  List.filled_by(count, row => {
+    (first, end) = if shape == :lower { (0, row + 1) } else { (row, count) }
+    List.filled_by(end - first, offset => {
+      column = first + offset
+      if column == row { names[row] } else { "{100 * row + column}" }
+    })
+  })
+}
+
+fn text_of(rows: [List<Text>]) -> Text { "units: km\n" + rows.map(row => row.join(" ")).join("\n") }
+
+test "every figure of a whole triangle is read in its own row and column" {
+  count = each(1..=5)
+  chart = read("c", text_of(rows_of(each(Shape.all), count)))
+  expect chart.towns.size == count and chart.entries.size == count * (count - 1) / 2
+  expect chart.entries.all(entry => entry.figure.tenths == 10 * (100 * entry.row + entry.column))
+}
+
+test "a cell too many is refused, wherever it is and whatever it holds" {
+  whole = rows_of(each(Shape.all), each(1..=5))
+  for index, row in whole {
+    for at in 0..=row.size {
+      for cell in ["7", "1,204.5", "7!?", "-", "—", "?", "~7", "1O5", "0"] {
+        var rows = copy whole
+        rows[index].insert(at, cell)
+
+        // "Ayr 7" is a good first row for an upper triangle of two towns, so the second is blamed.
+        is_other_shape = whole.size == 2 and rows[0].size == 2 and at == 1 and index == 0
+        expected = match cell {
+          _ if not is_other_shape => "{index + 2}: expected "
+          "1O5" => `2: "1O5" isn't a distance`
+          "0" => "2: two towns can't be 0 apart"
+          else => "3: expected 0 distances before"
+        }
+
+        expect refusal(text_of(rows)).starts_with(expected)
+      }
+    }
+  }
+}
+
+test "a figure too few is refused, wherever it was" {
+  whole = rows_of(each(Shape.all), each(2..=5))
+  for index, row in whole {
+    for at, word in row {
+      if word == names[index] { continue }
+      var rows = copy whole
+      _ = rows[index].remove(at)
+
+      // A town by itself is a good first row for a lower triangle, so the second is blamed.
+      line = if rows[0].size == 1 and index == 0 { 3 } else { index + 2 }
+      expect refusal(text_of(rows)).starts_with("{line}: expected ")
+    }
+  }
+}
+
+test "of all the ways to fill three rows, only the two triangles are accepted" {
+  var accepted = List<Text>()
+  for counts in 0..4096 {
+    // Each row has up to three figures before its name, and up to three after it.
+    rows = List.filled_by(3, row => {
+      (before, after) = ((counts >> (4 * row)) % 4, (counts >> (4 * row + 2)) % 4)
+      "{"1 ".repeat(before)}T{row}{" 1".repeat(after)}"
+    })
+
+    if refusal("units: km\n{rows.join("\n")}") == "accepted" { accepted.push(rows.join("/")) }
+  }
+
+  expect accepted.sorted() == ["T0 1 1/T1 1/T2", "T0/1 T1/1 1 T2"]
+}
+
 test "a figure that's mistyped, negative or 0 is refused" {
   expect refusal("units: km\nA\n{each("1O5", "-4", ".5", "12,5", "1.204", "100000")} B")
     .contains("isn't a distance")
