@@ -1,6 +1,6 @@
 // These tests run the real main on a simulated machine.
 import server/scenarios { CommandResult, run_command, start_command, write_file }
-import ./model { Drawn, Town, Towns }
+import ./model { Case, Printed, Town, Towns }
 
 const north = "units: miles\nAyr\n10 Bath\n25 20 Cork\n"
 const south = "units: km\nCork 16.1\nDover\n"
@@ -273,51 +273,45 @@ test "a reader that goes away ends the tool with 141" with scenarios {
   })
 }
 
-// Writes the charts, and returns the arguments that name them.
-fn write_charts(drawn: [Drawn]) -> Text {
-  var arguments = "--units km"
-  for index, chart in drawn {
-    write_file("c{index}", chart.file_text())
-    arguments.add(" c{index}")
-  }
-
-  arguments
+fn run_on(case: Case, command: Str, input: Str = "") -> CommandResult {
+  for index, chart in case.charts { write_file("c{index}", chart.file_text()) }
+  run_command("{command} {case.arguments()}", input: input)
 }
 
-test "check reports just what the model does" (drawn: [Drawn; 3]) with scenarios {
-  with_tool(() => {
-    result = run_command("check {write_charts(drawn)}")
-    paragraphs = result.stdout.split_text("\n\n").map(paragraph => "{paragraph}")
-    expect result.exit_code == if paragraphs.size > 1 { 1 } else { 0 }
+// Leaves out what the model doesn't decide: spacing, blank lines and the order of the notes.
+fn printed(result: CommandResult) -> Printed {
+  expect result.stderr == ""
 
-    towns = model.distinct(drawn.flat_map(chart => chart.listed))
-    for at, to in towns {
-      for from in towns[..at] {
-        pair = "{from.name} to {to.name}"
-        dispute = paragraphs.first_where(text => text.starts_with("! {pair}: the charts differ"))
-        expect (dispute is not none) == model.is_disputed(drawn, from, to)
-        if dispute is some(text) {
-          expect model.given(drawn, from, to).all(one => text.contains("\n    {one.citation}"))
-        }
-
-        flag = paragraphs.first_where(text => text.starts_with("? {pair}: more than 20% longer"))
-        expect model.given(drawn, from, to)
-            .filter(one => flag is some(text) and text.contains("\n    {one.citation}"))
-          == model.too_long(drawn, from, to)
-      }
+  var lines = List<Text>(), notes = List<List<Text>>()
+  for line in result.stdout.lines() {
+    text = line.trim_prefix("# ")
+    if text.starts_with("! ") or text.starts_with("? ") {
+      notes.push([text])
+    } else if not notes.is_empty() and text.strip_prefix("    ") is some(detail) {
+      notes[notes.size - 1].push(detail)
+    } else if not line.is_blank() {
+      lines.push(line.words().list().join(" "))
     }
+  }
+
+  Printed { exit_code: result.exit_code, lines, notes: notes.sorted() }
+}
+
+test "check reports just what the model does" (case: Case) with scenarios {
+  with_tool(() => {
+    checked = run_on(case, "check")
+    expect printed(checked) == case.check(case.notes(checked.stdout))
   })
 }
 
-test "a tour's legs, total and triangle are the model's" (drawn: [Drawn; 3], plan: Towns)
-    with scenarios {
-  var stops = plan.filter(town => drawn.any(chart => chart.listed.has(town)))
+test "a tour's legs, total and triangle are the model's" (drawn: Case, plan: Towns) with scenarios {
+  case = Case { ..drawn, shape: :lower }
+  var stops = plan.filter(town => case.towns().has(town))
   stops.dedup()
-  lengths = model.all_distances(drawn)
+  lengths = case.all_distances()
 
   with_tool(() => {
-    result =
-      run_command("tour - {write_charts(drawn)}", input: stops.map(town => town.name).join("\n"))
+    result = run_on(case, "tour -", stops.map(town => town.name).join("\n"))
     if stops.size < 2 {
       expect result == refused("-: a tour needs at least two towns, one on each line")
       return
@@ -328,35 +322,38 @@ test "a tour's legs, total and triangle are the model's" (drawn: [Drawn; 3], pla
     for at in 1..stops.size {
       (from, to) = (stops[at - 1], stops[at])
       expect lines[at - 1][..4].join(" ")
-        == "{from.name} to {to.name} {modeled_cell(drawn, from, to)}"
+        == "{case.name(from)} to {case.name(to)} {modeled_cell(case, from, to)}"
       total = if total is some(sum) and lengths.get((from, to)) is some(leg) {
         sum + leg
       } else {
         none
       }
 
-      if model.known(drawn, from, to) is none { tilde = "~" }
+      if case.known(from, to) is none { tilde = "~" }
     }
 
     expect lines[stops.size - 1][1]
-      == if total is some(sum) { "{tilde}{model.km(sum)}" } else { "unknown" }
+      == if total is some(sum) { "{tilde}{case.number(sum)}" } else { "unknown" }
     expect result.exit_code == if total is none { 1 } else { 0 }
 
+    notes = case.notes(run_on(case, "check").stdout)
     towns = model.distinct(stops)
     for row, from in towns {
-      printed = lines[stops.size + 2 + row]
-      expect printed.map(word => "{word.trim_chars(ascii_set("!?"))}")
-        == towns[..row].map(to => modeled_cell(drawn, from, to)) + ["{from.name}"]
+      cells = lines[stops.size + 2 + row]
+      expect cells.map(word => "{word.trim_chars(ascii_set("!?"))}")
+        == towns[..row].map(to => modeled_cell(case, from, to)) + [case.name(from)]
       for column, to in towns[..row] {
-        if model.known(drawn, from, to) is none { continue }
-        expect printed[column].has('!') == model.is_disputed(drawn, from, to)
-        expect printed[column].has('?') or model.too_long(drawn, from, to).is_empty()
+        if case.known(from, to) is none { continue }
+        for mark in ["!", "?"] {
+          expect cells[column].contains(mark)
+            == notes.any(note => note.is_about(from, to) and note.lines[0].starts_with(mark))
+        }
       }
     }
   })
 }
 
-fn modeled_cell(drawn: [Drawn], from: Town, to: Town) -> Text {
-  length = model.all_distances(drawn).get((from, to)) else return "-"
-  if model.known(drawn, from, to) is none { "~{model.km(length)}" } else { model.km(length) }
+fn modeled_cell(case: Case, from: Town, to: Town) -> Text {
+  length = case.all_distances().get((from, to)) else return "-"
+  if case.known(from, to) is none { "~{case.number(length)}" } else { case.number(length) }
 }

@@ -3,20 +3,55 @@
 // With few towns and few figures, charts overlap, agree and tie often.
 pub type Town = a | b | c | d | e | f
 
-pub table Cell | miles_or_km: Int? {
-  gap          | none
-  ten          | 10
-  sixteen      | 16
-  twenty       | 20
-  twenty_one   | 21
-  twenty_four  | 24
-  ninety       | 90
+// Some of these are exactly a tolerance or a margin apart, and some a tenth more.
+pub table Cell   | written: Str | tenths: Int? {
+  gap            | "-"          | none
+  old_estimate   | "~7"         | none
+  tiny           | "0.1"        | 1
+  ten            | "10"         | 100
+  ten_and_a_half | "10.5"       | 105
+  sixteen        | "16"         | 160
+  ten_miles      | "16.1"       | 161
+  twenty         | "20"         | 200
+  twenty_one     | "21"         | 210
+  twenty_four    | "24"         | 240
+  just_over      | "24.1"       | 241
+  ninety         | "90"         | 900
+  huge           | "1,204.5"    | 12_045
 }
 
+// All of the model's lengths are in micrometers.
+pub table Unit | symbol: Str | tenth: Int {
+  km           | "km"        | 100_000_000
+  miles        | "mi"        | 160_934_400
+}
+
+// A tolerance or a margin, which is some thousandths of the shorter distance or a fixed length.
+pub table Limit | written: Str | thousandths: Int | fixed: Int {
+  exact         | "0%"         | 0                | 0
+  strict        | "0.7%"       | 7                | 0
+  five          | "5%"         | 50               | 0
+  twenty        | "20%"        | 200              | 0
+  loose         | "50%"        | 500              | 0
+  half_a_km     | "0.5 km"     | 0                | 500_000_000
+  four_miles    | "4 mi"       | 0                | 6_437_376_000
+}
+
+fn Limit.is_passed(self, longer: Int, shorter: Int) -> Bool {
+  (longer - shorter - @fixed) * 1000 > shorter * @thousandths
+}
+
+pub type Shape = lower | upper
 pub type Towns = List<Town> where 1 <= it.size <= 8
 
 // `cells` is indexed by the later and then the earlier of two positions among the towns.
-pub data Drawn { is_miles: Bool, is_upper: Bool, listed: Towns, cells: [[Cell; 6]; 6] }
+pub data Drawn {
+  unit: Unit,
+  shape: Shape,
+  is_in_capitals: Bool,
+  listed: Towns,
+  cells: [[Cell; 6]; 6],
+}
 
 pub fn distinct(towns: [Town]) -> List<Town> {
   var unique = List<Town>()
@@ -24,18 +59,22 @@ pub fn distinct(towns: [Town]) -> List<Town> {
   unique
 }
 
-fn Drawn.cell(self, a: Int, b: Int) -> Int? { @cells[max(a, b)][min(a, b)].miles_or_km }
+fn Drawn.cell(self, a: Int, b: Int) -> Cell { @cells[max(a, b)][min(a, b)] }
+
+fn Drawn.name(self, town: Town) -> Text {
+  if @is_in_capitals { town.name.upper_ascii() } else { town.name }
+}
 
 pub fn Drawn.file_text(self) -> Text {
   towns = distinct(@listed)
-  var text = if @is_miles { "units: miles" } else { "units: km" }
+  var text = "units: {@unit.name}"
   for row in 0..towns.size {
     text.add("\n")
     for column in 0..towns.size {
       if column == row {
-        text.add(" {towns[row].name}")
-      } else if (column > row) == @is_upper {
-        text.add(if @cell(row, column) is some(number) { " {number}" } else { " -" })
+        text.add(" {@name(towns[row])}")
+      } else if (column > row) == (@shape == :upper) {
+        text.add(" {@cell(row, column).written}")
       }
     }
   }
@@ -43,35 +82,77 @@ pub fn Drawn.file_text(self) -> Text {
   text
 }
 
-pub data Given { millimeters: Int, citation: Text }
+// What the user has and asks for. The charts are in the files c0, c1 and c2.
+pub data Case { charts: [Drawn; 3], units: Unit?, shape: Shape?, tolerance: Limit?, margin: Limit? }
 
-// Every chart's figure for two towns. The charts are in the files c0, c1 and so on.
-pub fn given(charts: [Drawn], from: Town, to: Town) -> List<Given> {
+pub fn Case.arguments(self) -> Text {
+  var text = "c0 c1 c2"
+  if @units is some(unit) { text.add(" --units {unit.name}") }
+  if @shape is some(shape) { text.add(" --shape {shape.name}") }
+  if @tolerance is some(limit) { text.add(" --tolerance {limit.written.replace(" ", "")}") }
+  if @margin is some(limit) { text.add(" --margin {limit.written.replace(" ", "")}") }
+  text
+}
+
+pub fn Case.unit(self) -> Unit { @units else @charts[0].unit }
+
+pub fn Case.towns(self) -> List<Town> { distinct(@charts.flat_map(chart => chart.listed)) }
+
+pub fn Case.name(self, town: Town) -> Text {
+  chart = @charts.first_where(one => one.listed.has(town)) else panic("some chart lists the town")
+  chart.name(town)
+}
+
+fn Case.label(self, from: Town, to: Town) -> Text { "{@name(from)} to {@name(to)}" }
+
+// Each two towns once, with the one that's listed earlier first.
+pub fn Case.pairs(self) -> List<(Town, Town)> {
+  towns = @towns()
+  var all = List<(Town, Town)>()
+  for at, to in towns { all.extend(towns[..at].map(from => (from, to))) }
+  all
+}
+
+fn decimal(tenths: Int) -> Text { "{tenths / 10}.{tenths % 10}".trim_suffix(".0") }
+
+pub fn Case.number(self, length: Int) -> Text {
+  decimal((2 * length + @unit().tenth) / (2 * @unit().tenth))
+}
+
+fn Case.amount(self, length: Int) -> Text { "{@number(length)} {@unit().symbol}" }
+
+fn counted(count: Int, one: Str, many: Str) -> Text {
+  "{count} {if count == 1 { one } else { many }}"
+}
+
+data Given { length: Int, citation: Text }
+
+// Every chart's figure for two towns.
+fn Case.given(self, from: Town, to: Town) -> List<Given> {
   var all = List<Given>()
-  for index, chart in charts {
+  for index, chart in @charts {
     towns = distinct(chart.listed)
     (some(a), some(b)) = (towns.find(from), towns.find(to)) else continue
     if a == b { continue }
-    number = chart.cell(a, b) else continue
-    millimeters = number * if chart.is_miles { 1_609_344 } else { 1_000_000 }
-    figure = if chart.is_miles { "{number} mi ({km(millimeters)} km)" } else { "{number} km" }
-    line = 2 + if chart.is_upper { min(a, b) } else { max(a, b) }
-    all.push(Given { millimeters, citation: "{figure} in c{index} line {line}" })
+    tenths = chart.cell(a, b).tenths else continue
+    length = tenths * chart.unit.tenth
+    converted = if chart.unit == @unit() { "" } else { " ({@amount(length)})" }
+    line = 2 + if chart.shape == :upper { min(a, b) } else { max(a, b) }
+    citation = "{decimal(tenths)} {chart.unit.symbol}{converted} in c{index} line {line}"
+    all.push(Given { length, citation })
   }
 
   all
 }
 
-pub fn known(charts: [Drawn], from: Town, to: Town) -> Int? {
-  given(charts, from, to).first()?.millimeters
-}
+pub fn Case.known(self, from: Town, to: Town) -> Int? { @given(from, to).first()?.length }
 
 // The known figure, or else the shortest chain, by Floyd and Warshall's method.
-pub fn all_distances(charts: [Drawn]) -> Map<(Town, Town), Int> {
+pub fn Case.all_distances(self) -> Map<(Town, Town), Int> {
   var direct = Map<(Town, Town), Int>()
   for from in Town.all {
     for to in Town.all {
-      if known(charts, from, to) is some(length) { direct[(from, to)] = length }
+      if @known(from, to) is some(length) { direct[(from, to)] = length }
     }
   }
 
@@ -89,21 +170,83 @@ pub fn all_distances(charts: [Drawn]) -> Map<(Town, Town), Int> {
   best
 }
 
-pub fn km(millimeters: Int) -> Text {
-  tenths = (millimeters + 50_000) / 100_000
-  "{tenths / 10}.{tenths % 10}".trim_suffix(".0")
+// A note is about the entry between two towns, and its first character is its mark.
+pub data Note { from: Town, to: Town, lines: List<Text> }
+
+pub fn Note.is_about(self, a: Town, b: Town) -> Bool {
+  (@from, @to) == (a, b) or (@from, @to) == (b, a)
 }
 
-// These two use the default tolerance and margin.
-pub fn is_disputed(charts: [Drawn], from: Town, to: Town) -> Bool {
-  all = given(charts, from, to)
-  all.any(one => all.any(other => one.millimeters * 100 > other.millimeters * 105))
+fn Case.dispute(self, from: Town, to: Town) -> Note? {
+  (all, tolerance) = (@given(from, to), @tolerance else :five)
+  if not all.any(one => all.any(other => tolerance.is_passed(one.length, other.length))) {
+    return none
+  }
+
+  var lines: List<Text> = [
+    "! {@label(from, to)}: the charts differ by more than {tolerance.written}",
+    "{all[0].citation}, which is used",
+  ]
+  lines.extend(all[1..].map(one => one.citation))
+  Note { from, to, lines }
 }
 
-pub fn too_long(charts: [Drawn], from: Town, to: Town) -> List<Given> {
-  given(charts, from, to).filter(one => Town.all.any(via => {
-    known(charts, from, via) is some(there)
-      and known(charts, via, to) is some(onward)
-      and one.millimeters * 100 > (there + onward) * 120
-  }))
+fn Case.length_via(self, from: Town, to: Town, via: Town) -> Int? {
+  (try @known(from, via)) + (try @known(via, to))
+}
+
+// The spec doesn't choose among equally short ways, so this takes the one that `checked` names.
+fn Case.too_long(self, from: Town, to: Town, checked: Str) -> (Note, Town)? {
+  margin = @margin else :twenty
+  best = try Town.all.filter_map(via => @length_via(from, to, via)).min()
+  long = @given(from, to).filter(one => margin.is_passed(one.length, best))
+  if long.is_empty() { return none }
+
+  start = "? {@label(from, to)}: more than {margin.written} longer than the {@amount(best)} through"
+  ties = Town.all.filter(via => @length_via(from, to, via) == best)
+  via = ties.first_where(town => checked.contains("{start} {@name(town)}\n")) else ties[0]
+
+  var lines: List<Text> = ["{start} {@name(via)}"]
+  lines.extend(long.map(one => one.citation))
+  for (a, b) in [(from, via), (via, to)] {
+    lines.push("{@label(a, b)} is {@given(a, b)[0].citation}")
+  }
+
+  (Note { from, to, lines }, via)
+}
+
+// All the notes, in no special order. `checked` is what `check` printed, and only breaks ties.
+pub fn Case.notes(self, checked: Str) -> List<Note> {
+  var notes = List<Note>(), steps = List<(Town, Town)>()
+  for (from, to) in @pairs() {
+    if @dispute(from, to) is some(note) { notes.push(note) }
+    (note, via) = @too_long(from, to, checked) else continue
+    notes.push(note)
+    steps.extend([(from, via), (via, to)])
+  }
+
+  for (from, to) in @pairs() {
+    count = steps.count(step => step == (from, to) or step == (to, from))
+    if count < 2 { continue }
+    heading = "? {@label(from, to)}: may be too short, as it makes {count} others look too long"
+    notes.push(Note { from, to, lines: [heading, @given(from, to)[0].citation] })
+  }
+
+  notes
+}
+
+// What a command prints, but for its spacing, its blank lines and the order of its notes.
+pub data Printed { exit_code: Int, lines: List<Text>, notes: List<List<Text>> }
+
+pub fn Case.check(self, notes: [Note]) -> Printed {
+  doubtful = @pairs().count(((from, to)) => notes.any(note => note.is_about(from, to)))
+  known = @pairs().count(((from, to)) => @known(from, to) is not none)
+  verdict = if doubtful == 0 { "none is in doubt" } else { "{doubtful} to look up again" }
+  summary = "Checked {counted(known, "distance", "distances")} among "
+    + "{counted(@towns().size, "town", "towns")}: {verdict}."
+  Printed {
+    exit_code: min(doubtful, 1),
+    lines: [summary],
+    notes: notes.map(note => note.lines).sorted(),
+  }
 }
