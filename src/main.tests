@@ -1,6 +1,6 @@
 // These tests run the real main on a simulated machine.
 import server/scenarios { CommandResult, run_command, start_command, write_file }
-import ./model { Case, Printed, Town, Towns }
+import ./model { Answers, Case, Printed, Town, Towns }
 
 const north = "units: miles\nAyr\n10 Bath\n25 20 Cork\n"
 const south = "units: km\nCork 16.1\nDover\n"
@@ -304,56 +304,34 @@ test "check reports just what the model does" (case: Case) with scenarios {
   })
 }
 
-test "a tour's legs, total and triangle are the model's" (drawn: Case, plan: Towns) with scenarios {
-  case = Case { ..drawn, shape: :lower }
-  var stops = plan.filter(town => case.towns().has(town))
-  stops.dedup()
-  lengths = case.all_distances()
+fn run_tour(case: Case, plan: [Town]) -> CommandResult {
+  run_on(case, "tour -", plan.map(town => town.name).join("\n"))
+}
 
+// Where ways are equally short, the model takes the one that the program names.
+fn answers_for(case: Case) -> Answers {
+  every_pair = case.pairs().flat_map(((from, to)) => [from, to])
+  legs = if every_pair.is_empty() { [] } else { printed(run_tour(case, every_pair)).lines }
+  Answers.of(case, case.notes(run_on(case, "check").stdout), legs)
+}
+
+test "merge prints just what the model does" (case: Case) with scenarios {
   with_tool(() => {
-    result = run_on(case, "tour -", stops.map(town => town.name).join("\n"))
-    if stops.size < 2 {
-      expect result == refused("-: a tour needs at least two towns, one on each line")
-      return
-    }
-
-    lines = result.stdout.lines().map(line => line.words().map(word => "{word}"))
-    var total: Int? = 0, tilde = ""
-    for at in 1..stops.size {
-      (from, to) = (stops[at - 1], stops[at])
-      expect lines[at - 1][..4].join(" ")
-        == "{case.name(from)} to {case.name(to)} {modeled_cell(case, from, to)}"
-      total = if total is some(sum) and lengths.get((from, to)) is some(leg) {
-        sum + leg
-      } else {
-        none
-      }
-
-      if case.known(from, to) is none { tilde = "~" }
-    }
-
-    expect lines[stops.size - 1][1]
-      == if total is some(sum) { "{tilde}{case.number(sum)}" } else { "unknown" }
-    expect result.exit_code == if total is none { 1 } else { 0 }
-
-    notes = case.notes(run_on(case, "check").stdout)
-    towns = model.distinct(stops)
-    for row, from in towns {
-      cells = lines[stops.size + 2 + row]
-      expect cells.map(word => "{word.trim_chars(ascii_set("!?"))}")
-        == towns[..row].map(to => modeled_cell(case, from, to)) + [case.name(from)]
-      for column, to in towns[..row] {
-        if case.known(from, to) is none { continue }
-        for mark in ["!", "?"] {
-          expect cells[column].contains(mark)
-            == notes.any(note => note.is_about(from, to) and note.lines[0].starts_with(mark))
-        }
-      }
-    }
+    expect printed(run_on(case, "merge")) == answers_for(case).merge()
   })
 }
 
-fn modeled_cell(case: Case, from: Town, to: Town) -> Text {
-  length = case.all_distances().get((from, to)) else return "-"
-  if case.known(from, to) is none { "~{case.number(length)}" } else { case.number(length) }
+test "tour prints just what the model does" (case: Case, plan: Towns) with scenarios {
+  listed = plan.filter(town => case.towns().has(town))
+  var stops = copy listed
+  stops.dedup()
+
+  with_tool(() => {
+    result = run_tour(case, listed)
+    if stops.size < 2 {
+      expect result == refused("-: a tour needs at least two towns, one on each line")
+    } else {
+      expect printed(result) == answers_for(case).tour(stops)
+    }
+  })
 }

@@ -53,7 +53,7 @@ pub data Drawn {
   cells: [[Cell; 6]; 6],
 }
 
-pub fn distinct(towns: [Town]) -> List<Town> {
+fn distinct(towns: [Town]) -> List<Town> {
   var unique = List<Town>()
   for town in towns { _ = unique.push_unique(town) }
   unique
@@ -94,11 +94,11 @@ pub fn Case.arguments(self) -> Text {
   text
 }
 
-pub fn Case.unit(self) -> Unit { @units else @charts[0].unit }
+fn Case.unit(self) -> Unit { @units else @charts[0].unit }
 
 pub fn Case.towns(self) -> List<Town> { distinct(@charts.flat_map(chart => chart.listed)) }
 
-pub fn Case.name(self, town: Town) -> Text {
+fn Case.name(self, town: Town) -> Text {
   chart = @charts.first_where(one => one.listed.has(town)) else panic("some chart lists the town")
   chart.name(town)
 }
@@ -115,7 +115,7 @@ pub fn Case.pairs(self) -> List<(Town, Town)> {
 
 fn decimal(tenths: Int) -> Text { "{tenths / 10}.{tenths % 10}".trim_suffix(".0") }
 
-pub fn Case.number(self, length: Int) -> Text {
+fn Case.number(self, length: Int) -> Text {
   decimal((2 * length + @unit().tenth) / (2 * @unit().tenth))
 }
 
@@ -145,35 +145,12 @@ fn Case.given(self, from: Town, to: Town) -> List<Given> {
   all
 }
 
-pub fn Case.known(self, from: Town, to: Town) -> Int? { @given(from, to).first()?.length }
-
-// The known figure, or else the shortest chain, by Floyd and Warshall's method.
-pub fn Case.all_distances(self) -> Map<(Town, Town), Int> {
-  var direct = Map<(Town, Town), Int>()
-  for from in Town.all {
-    for to in Town.all {
-      if @known(from, to) is some(length) { direct[(from, to)] = length }
-    }
-  }
-
-  var best = copy direct
-  for via in Town.all {
-    for from in Town.all {
-      for to in Town.all {
-        length = (best.get((from, via)) else continue) + (best.get((via, to)) else continue)
-        best[(from, to)] = min(length, best.get((from, to)) else length)
-      }
-    }
-  }
-
-  for ends, length in direct { best[ends] = length }
-  best
-}
+fn Case.known(self, from: Town, to: Town) -> Int? { @given(from, to).first()?.length }
 
 // A note is about the entry between two towns, and its first character is its mark.
 pub data Note { from: Town, to: Town, lines: List<Text> }
 
-pub fn Note.is_about(self, a: Town, b: Town) -> Bool {
+fn Note.is_about(self, a: Town, b: Town) -> Bool {
   (@from, @to) == (a, b) or (@from, @to) == (b, a)
 }
 
@@ -249,4 +226,141 @@ pub fn Case.check(self, notes: [Note]) -> Printed {
     lines: [summary],
     notes: notes.map(note => note.lines).sorted(),
   }
+}
+
+// The towns that a distance is measured along, including both ends.
+pub data Way { towns: List<Town>, length: Int }
+
+fn Way.is_estimate(self) -> Bool { @towns.size > 2 }
+
+fn Way.rests_on(self, note: Note) -> Bool {
+  any at in 1..@towns.size { note.is_about(@towns[at - 1], @towns[at]) }
+}
+
+// Every way that begins with `start` and goes on to `to` by known entries, with no town twice.
+fn Case.ways_on(self, start: Way, to: Town) -> List<Way> {
+  last = start.towns[start.towns.size - 1]
+  if last == to { return [start] }
+
+  var all = List<Way>()
+  for next in Town.all {
+    if start.towns.has(next) { continue }
+    step = @known(last, next) else continue
+    all.extend(@ways_on(Way { towns: start.towns + [next], length: start.length + step }, to))
+  }
+
+  all
+}
+
+fn Case.explanation(self, way: Way) -> Text {
+  "estimate, through {way.towns[1..way.towns.size - 1].map(town => @name(town)).join(", ")}"
+}
+
+// The known entry, or else a shortest chain. Of several, it takes the one that a leg names.
+fn Case.way(self, from: Town, to: Town, legs: [Text]) -> Way? {
+  if @known(from, to) is some(length) { return Way { towns: [from, to], length } }
+
+  all = @ways_on(Way { towns: [from], length: 0 }, to)
+  shortest = try all.map(way => way.length).min()
+  ties = all.filter(way => way.length == shortest)
+  leg = legs.first_where(line => line.starts_with(@label(from, to))) else ""
+  ties.first_where(way => leg.ends_with(@explanation(way))) else ties[0]
+}
+
+// All that `merge` and `tour` print from. Two towns that nothing joins have no way.
+pub data Answers { case: Case, notes: List<Note>, ways: Map<(Town, Town), Way> }
+
+// `legs` is what a tour printed for each pair, and only breaks ties.
+pub fn Answers.of(case: Case, notes: [Note], legs: [Text]) -> Answers {
+  var ways = Map<(Town, Town), Way>()
+  for (from, to) in case.pairs() {
+    way = case.way(from, to, legs) else continue
+    ways[(from, to)] = way
+    ways[(to, from)] = Way { ..way, towns: way.towns.reversed() }
+  }
+
+  Answers { case, notes, ways }
+}
+
+fn Answers.notes_behind(self, ways: [Way]) -> List<Note> {
+  @notes.filter(note => ways.any(way => way.rests_on(note)))
+}
+
+fn Answers.marks(self, ways: [Way]) -> Text {
+  behind = @notes_behind(ways)
+  ["!", "?"].filter(mark => behind.any(note => note.lines[0].starts_with(mark))).join("")
+}
+
+fn tilde(ways: [Way]) -> Str {
+  if ways.any(way => way.is_estimate()) { "~" } else { "" }
+}
+
+fn spaced(parts: [Text]) -> Text { parts.filter(part => not part.is_empty()).join(" ") }
+
+fn Answers.triangle(self, towns: [Town]) -> Printed {
+  var lines: List<Text> = ["units: {@case.unit().name}"], shown = List<Way>(), has_gap = false
+  for row, from in towns {
+    var cells = List<Text>()
+    for column, to in towns {
+      if column == row {
+        cells.push(@case.name(from))
+      } else if (column > row) != (@case.shape == :upper) {
+        continue
+      } else if @ways.get((from, to)) is some(way) {
+        cells.push("{tilde([way])}{@case.number(way.length)}{@marks([way])}")
+        shown.push(way)
+      } else {
+        cells.push("-")
+        has_gap = true
+      }
+    }
+
+    lines.push(spaced(cells))
+  }
+
+  cited = @notes_behind(shown)
+  if tilde(shown) == "~" {
+    lines.push("# ~ is an estimate, by the shortest chain of known entries.")
+  }
+
+  if has_gap {
+    lines.push("# - means that no chain of known entries joins the two towns.")
+  }
+
+  if not cited.is_empty() {
+    lines.push("# A marked distance rests on an entry that's in doubt:")
+  }
+
+  Printed { exit_code: 0, lines, notes: cited.map(note => note.lines).sorted() }
+}
+
+pub fn Answers.merge(self) -> Printed { @triangle(@case.towns()) }
+
+pub fn Answers.tour(self, stops: [Town]) -> Printed {
+  var lines = List<Text>(), driven = List<Way>()
+  for at in 1..stops.size {
+    label = @case.label(stops[at - 1], stops[at])
+    way = @ways.get((stops[at - 1], stops[at])) else {
+      lines.push("{label} - no chain of known entries")
+      continue
+    }
+
+    remark = if way.is_estimate() { @case.explanation(way) } else { "" }
+    lines.push(spaced([label, "{tilde([way])}{@case.amount(way.length)}", @marks([way]), remark]))
+    driven.push(way)
+  }
+
+  sum = "{tilde(driven)}{@case.amount(driven.sum(way => way.length))}"
+  (missing, estimated) = (stops.size - 1 - driven.size, driven.count(way => way.is_estimate()))
+  remark = if missing > 0 {
+    "{counted(missing, "leg has", "legs have")} no distance, and the rest come to {sum}"
+  } else if estimated > 0 {
+    "{counted(estimated, "leg is", "legs are")} estimated"
+  } else {
+    ""
+  }
+
+  lines.push(spaced(["Total", if missing > 0 { "unknown" } else { sum }, @marks(driven), remark]))
+  triangle = @triangle(distinct(stops))
+  Printed { exit_code: min(missing, 1), lines: lines + triangle.lines, notes: triangle.notes }
 }
