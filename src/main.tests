@@ -1,4 +1,5 @@
 // These tests run the real main on a simulated machine.
+import random
 import server/scenarios { CommandResult, run_command, start_command, write_file }
 import ./model { Answers, Case, Printed, Town, Towns }
 
@@ -332,6 +333,40 @@ test "tour prints just what the model does" (case: Case, plan: Towns) with scena
       expect result == refused("-: a tour needs at least two towns, one on each line")
     } else {
       expect printed(result) == answers_for(case).tour(stops)
+    }
+  })
+}
+
+test "all three commands print what the model does, on busy charts" with scenarios {
+  set_time_limit(120s)
+  with_tool(() => {
+    var rng = random.new(1), seen = ""
+    for _ in 0..200 {
+      case = Case.busy(edit rng)
+      answers = answers_for(case)
+      expect printed(run_on(case, "check")) == case.check(answers.notes)
+      merged = run_on(case, "merge")
+      expect printed(merged) == answers.merge()
+
+      towns = rng.sample(case.towns(), rng.between(2, case.towns().size))
+      stops = towns + towns[..rng.below(3)]
+      toured = run_tour(case, stops)
+      expect printed(toured) == answers.tour(stops)
+      seen.add(merged.stdout + toured.stdout)
+    }
+
+    // The cases are only worth running if they keep reaching all of these.
+    for sign in [
+      "the charts differ",
+      "longer than the",
+      "may be too short",
+      " ! estimate",
+      " ? estimate",
+      "!? estimate",
+      "legs are estimated",
+      "no distance, and the rest",
+    ] {
+      expect seen.count(sign) >= 5
     }
   })
 }

@@ -1,4 +1,6 @@
 // A slow, plain model of the spec, for main.tests. It calls nothing of the program's.
+import arrays
+import random
 
 // With few towns and few figures, charts overlap, agree and tie often.
 pub type Town = a | b | c | d | e | f
@@ -84,6 +86,36 @@ pub fn Drawn.file_text(self) -> Text {
 
 // What the user has and asks for. The charts are in the files c0, c1 and c2.
 pub data Case { charts: [Drawn; 3], units: Unit?, shape: Shape?, tolerance: Limit?, margin: Limit? }
+
+fn one_of<T: Copy>(edit rng: random.Rng, items: [T]) -> T {
+  rng.choice(items) else panic("there's something to choose from")
+}
+
+fn one_or_none<T: Copy>(edit rng: random.Rng, items: [T]) -> T? {
+  items.get(rng.below(items.size + 1))
+}
+
+// Generated cases lean toward few towns. These have many, and some are full and some mostly gaps.
+pub fn Case.busy(edit rng: random.Rng) -> Case {
+  gaps = one_of(edit rng, [0.0, 0.4, 0.7])
+  charts = arrays.map([0; 3], _ => Drawn {
+    unit: one_of(edit rng, Unit.all),
+    shape: one_of(edit rng, Shape.all),
+    is_in_capitals: rng.chance(0.5),
+    listed: rng.sample(Town.all, rng.between(2, 6)),
+    cells: arrays.map([[0; 6]; 6], row => arrays.map(row, _ => {
+      if rng.chance(gaps) { Cell.gap } else { one_of(edit rng, Cell.all) }
+    })),
+  })
+
+  Case {
+    charts,
+    units: one_or_none(edit rng, Unit.all),
+    shape: one_or_none(edit rng, Shape.all),
+    tolerance: one_or_none(edit rng, Limit.all),
+    margin: one_or_none(edit rng, Limit.all),
+  }
+}
 
 pub fn Case.arguments(self) -> Text {
   var text = "c0 c1 c2"
