@@ -29,7 +29,9 @@ awk '/T[0-9]+$/ {
   if (NF != count) exit 1
   for (column = 1; column < NF; column++) {
     expected = town[count - 1] - town[column - 1]
-    sub("~", "", $column)
+    # A chart has two runs of 50 towns, so towns that are further apart have to be estimates.
+    runs = int(town[count - 1] / 50) - int(town[column - 1] / 50)
+    if (sub("~", "", $column) != (runs > 1 || runs < -1)) exit 1
     if ($column + 0 != (expected < 0 ? -expected : expected)) exit 1
   }
 } END { if (count != 1050) exit 1 }' out
