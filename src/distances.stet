@@ -56,6 +56,7 @@ pub spec fn Distances.cover(self, towns: [Town]) -> Bool {
   }
 }
 
+// There's a distance from each of `firsts` to each of `seconds` that has a higher number.
 spec fn reach(by_pair: Map<Pair, Distance>, firsts: [Town], seconds: [Town]) -> Bool {
   every second in seconds {
     every first in firsts { first >= second or by_pair.has(Pair { first, second }) }
@@ -68,6 +69,8 @@ pub fn Distances.among(roads: Roads, towns: [Town]) -> Distances {
   var by_pair = Map<Pair, Distance>()
   for done, second in towns {
     invariant every pair, distance in by_pair { is_right(roads, pair, distance) }
+
+    // Each pair is filled in when the loop comes to its second town.
     invariant reach(by_pair, towns, towns[..done])
 
     var gaps = List<Town>()
@@ -90,7 +93,6 @@ pub fn Distances.among(roads: Roads, towns: [Town]) -> Distances {
     if gaps.is_empty() { continue }
     routes = Routes.to(roads, second)
     for at, first in gaps {
-      invariant every pair, distance in by_pair { is_right(roads, pair, distance) }
       invariant reach(by_pair, towns, towns[..done])
       invariant every town in towns {
         town >= second or gaps[at..].has(town) or by_pair.has(Pair { first: town, second })
