@@ -7,6 +7,9 @@
   `--margin` and `--tolerance` change them.
 - **Is a flagged entry still "known"?** Yes. It's used in totals and chains, with its mark, since
   only the atlas can say which figure is wrong.
+- **Can rule 7 hold when a name looks like a figure?** Not if two slips cancel out. `7 100 Mile House`,
+  with its quotes and a figure left out, is read as two figures and "Mile House". An extra figure
+  that's mistyped to begin with a letter, as in `5 l05 Bath`, is read as part of the name.
 
 ## Rules that must always hold
 1. A distance is the same in both directions.
@@ -19,6 +22,7 @@
 6. Our total is the sum of all our legs. If one has no distance, we're told so, and get no total.
 7. A chart with a figure too many or too few in a row is refused, and never read with its columns
    shifted.
+8. An estimate or a total has the marks of all the entries that it's made from, and no others.
 
 ## Other rules
 - A figure is from 0.1 to 99,999.9, with at most one decimal place. 1,204 is accepted, while 0, 12,5
@@ -35,4 +39,5 @@
   a tour needs two. A stop that no chart has is refused. An itinerary of `-` is standard input.
 - A tour's triangle has each stop once, in order of first visit, and cites only the doubts behind it.
 - A printed triangle can be read back as a chart. Its estimates are then gaps, its `!` and `?` are
-  ignored, and converted figures stay rounded, so keep the original charts.
+  ignored, and converted figures stay rounded, so keep the original charts. It's refused if converting
+  to km took a figure above 99,999.9.
