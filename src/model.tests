@@ -1,5 +1,4 @@
 // A slow, plain model of the spec, for main.tests. It calls nothing of the program's.
-import arrays
 import random
 
 // With few towns and few figures, charts overlap, agree and tie often.
@@ -95,21 +94,29 @@ fn one_or_none<T: Copy>(edit rng: random.Rng, items: [T]) -> T? {
   items.get(rng.below(items.size + 1))
 }
 
-// Generated cases lean toward few towns. These have many, and some are full and some mostly gaps.
-pub fn Case.busy(edit rng: random.Rng) -> Case {
-  gaps = one_of(edit rng, [0.0, 0.4, 0.7])
-  charts = arrays.map([0; 3], _ => Drawn {
+// `gaps` is the chance that a cell is left out.
+fn Drawn.busy(edit rng: random.Rng, gaps: F64) -> Drawn {
+  var cells = [[Cell.gap; 6]; 6]
+  for edit row in cells {
+    for edit cell in row {
+      if not rng.chance(gaps) { cell = one_of(edit rng, Cell.all) }
+    }
+  }
+
+  Drawn {
     unit: one_of(edit rng, Unit.all),
     shape: one_of(edit rng, Shape.all),
     is_in_capitals: rng.chance(0.5),
     listed: rng.sample(Town.all, rng.between(2, 6)),
-    cells: arrays.map([[0; 6]; 6], row => arrays.map(row, _ => {
-      if rng.chance(gaps) { Cell.gap } else { one_of(edit rng, Cell.all) }
-    })),
-  })
+    cells,
+  }
+}
 
+// Generated cases lean toward few towns. These have many, and some are full and some mostly gaps.
+pub fn Case.busy(edit rng: random.Rng) -> Case {
+  gaps = one_of(edit rng, [0.0, 0.4, 0.7])
   Case {
-    charts,
+    charts: [Drawn.busy(edit rng, gaps), Drawn.busy(edit rng, gaps), Drawn.busy(edit rng, gaps)],
     units: one_or_none(edit rng, Unit.all),
     shape: one_or_none(edit rng, Shape.all),
     tolerance: one_or_none(edit rng, Limit.all),
