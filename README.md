@@ -79,17 +79,20 @@ These are proved, for any charts:
 - Once its lines are split into names and cells, a chart is accepted only if its rows make a whole
   lower or upper triangle. Each figure is entered for the row and the column where it stands, and
   none is lost or made up.
-- Merging keeps every figure of every chart, with its source, under its own two towns and in the order
-  of the charts. The first is used exactly, and never an average.
+- Merging keeps every figure of every chart, with its source, under its own two towns and in the
+  order of the charts. The first is used exactly, and never an average.
 - A distance is the same in both directions. A mile is exactly 1.609344 km.
 - A known entry is never replaced. A missing one gets a real chain of known entries, than which none
-  is shorter, and stays unknown only if there's no chain. An estimate's number is written with a `~`.
+  is shorter, and stays unknown only if there's no chain. An estimate's number is written with a
+  `~`.
 - Two towns are found to be in dispute just when two of their figures differ beyond the tolerance.
 - A figure is found to be too long just when some third town beats it by more than the margin, and
   the shortcut that's found is a shortest one. An entry "may be too short" just when two or more of
-  those shortcuts use it. An entry has a `!` or a `?` note just when one of these was found about it.
+  those shortcuts use it. An entry has a `!` or a `?` note just when one of these was found about
+  it.
 - A tour has a leg from each stop to the next, with the right distance for those two. Its total is
-  their exact sum, has a `~` just when a leg is estimated, and is "unknown" if a leg has no distance.
+  their exact sum, has a `~` just when a leg is estimated, and is "unknown" if a leg has no
+  distance.
 - A leg, a total and a triangle's cell have a `!` or a `?` just when an entry that they're made from
   has such a note.
 
@@ -102,10 +105,10 @@ The proofs stop at both ends, and these are only tested:
   tenth), putting each cell and mark in its place beside the right names, the words and citations of
   a note, which notes are printed, the hint about spellings, and the exit codes.
 
-All that `check`, `merge` and `tour` print, but for its spacing and the order of its notes, is compared
-with a plain model on generated charts and options. Where two ways are equally short, the model accepts
-either. A cell too many or too few is tried at every place in charts of up to five towns, and all
-three commands are run on 1,050 towns.
+All that `check`, `merge` and `tour` print, but for its spacing and the order of its notes, is
+compared with a plain model on generated charts and options. Where two ways are equally short, the
+model accepts either. A cell too many or too few is tried at every place in charts of up to five
+towns, and all three commands are run on 1,050 towns.
 
 It isn't proved that the program never stops with a panic. Some indexes and sums are checked as it
 runs, and so is the rule that an entry is above 0 and joins two different towns.
