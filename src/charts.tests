@@ -93,6 +93,12 @@ test "a cell too many is refused, wherever it is and whatever it holds" {
   }
 }
 
+test "an extra figure that's mistyped isn't taken as part of a name" {
+  expect refusal("units: km\nAyr\n5 l05 Bath").starts_with(`3: there's a figure inside "l05 Bath"`)
+  expect refusal("units: km\nAyr (10) 20 30\nBath 5\nCork")
+    .starts_with(`2: there's a figure inside "Ayr (10)"`)
+}
+
 test "a figure too few is refused, wherever it was" {
   whole = rows_of(each(Shape.all), each(2..=5))
   for index, row in whole {
