@@ -143,13 +143,19 @@ pub fn written_name(name: Str) -> Text {
   if needs_quotes { "\"{name}\"" } else { name }
 }
 
+fn has_digit(text: Str) -> Bool { text.char_list().any(char => unicode.is_digit(char)) }
+
 // The row is all of the line's words in order, and no figure is taken as part of the town's name.
+// Outside quotes, the only digits in a name are those of a name that's one word, such as A1.
 spec fn is_split(words: [Word], row: Row) -> Bool {
   (first, end) = (row.before.size, words.size - row.after.size)
   first < end
     and row.before == words[..first]
+    and row.town == syntax.join(words[first..end])
     and row.after == words[end..]
-    and every word in words[first..end] { word.is_quoted or not is_like_figure(word.text) }
+    and every word in words[first..end] {
+      word.is_quoted or not has_digit(word.text) or (end - first == 1 and not is_cell(word))
+    }
 }
 
 fn read_row(line: Line) -> Row {

@@ -99,6 +99,32 @@ test "an extra figure that's mistyped isn't taken as part of a name" {
     .starts_with(`2: there's a figure inside "Ayr (10)"`)
 }
 
+// The figure 105, with any of its keys missed for another, or with a stray key anywhere.
+fn mistypings() -> List<Text> {
+  var all: List<Text> = ["−105", "１０５"]
+  for key in 33..127 {
+    if key == Int('"') or key == Int('#') { continue }  // These begin a name or a comment.
+    typed = "{Char(u8(key))}"
+    for at in 0..3 { all.push("105"[..at] + typed + "105"[at + 1..]) }
+    for at in 0..=3 { all.push("105"[..at] + typed + "105"[at..]) }
+  }
+
+  all
+}
+
+test "a figure too many is refused, however it's mistyped" {
+  whole = rows_of(each(Shape.all), 3)
+  for figure in mistypings() {
+    for index, row in whole {
+      for at in 0..=row.size {
+        var rows = copy whole
+        rows[index].insert(at, figure)
+        expect refusal(text_of(rows)).starts_with("{index + 2}: ")
+      }
+    }
+  }
+}
+
 test "a figure too few is refused, wherever it was" {
   whole = rows_of(each(Shape.all), each(2..=5))
   for index, row in whole {
