@@ -9,7 +9,7 @@
   only the atlas can say which figure is wrong.
 - **Can rule 7 hold when a name looks like a figure?** Not if two slips cancel out. `7 100 Mile House`,
   with its quotes and a figure left out, is read as two figures and "Mile House". An extra figure
-  that's mistyped to begin with a letter, as in `5 l05 Bath`, is read as part of the name.
+  that's run into a name of one word, as in `Ayr10 20 30`, is read as part of the name.
 
 ## Rules that must always hold
 1. A distance is the same in both directions.
@@ -28,6 +28,7 @@
 - A figure is from 0.1 to 99,999.9, with at most one decimal place. 1,204 is accepted, while 0, 12,5
   and 1.204 are refused. `?` and long dashes are gaps, like `-`.
 - A chart has to state its units, and can't list a town twice. Files are UTF-8.
+- A name with a digit needs quotes, unless it's one word that doesn't begin like a figure, as A1 is.
 - Names match whatever their case and spacing, and are printed as they were first spelled. Names that
   differ in accents or punctuation are different towns, and `check` points them out.
 - A percentage is of the shorter distance. A difference of exactly the tolerance or margin passes.

@@ -132,18 +132,18 @@ fn is_like_figure(text: Str) -> Bool {
   text.trim_chars(ascii_set("+-.,")).get(0) is some(first) and first.is_digit()
 }
 
+fn has_digit(text: Str) -> Bool { text.char_list().any(char => unicode.is_digit(char)) }
+
 fn is_cell(word: Word) -> Bool {
   not word.is_quoted and (is_gap(word.text) or is_like_figure(word.text))
 }
 
 // Puts quotes around a town's name if it wouldn't read back without them.
 pub fn written_name(name: Str) -> Text {
-  needs_quotes =
-    name.words().any(word => is_gap(word) or is_like_figure(word) or word.starts_with("#"))
+  needs_quotes = (name.has(' ') and has_digit(name))
+    or name.words().any(word => is_gap(word) or is_like_figure(word) or word.starts_with("#"))
   if needs_quotes { "\"{name}\"" } else { name }
 }
-
-fn has_digit(text: Str) -> Bool { text.char_list().any(char => unicode.is_digit(char)) }
 
 // The row is all of the line's words in order, and no figure is taken as part of the town's name.
 // Outside quotes, the only digits in a name are those of a name that's one word, such as A1.
@@ -169,7 +169,9 @@ fn read_row(line: Line) -> Row {
 
   name = words[first..last + 1]
   town = syntax.join(name)
-  if name.any(word => not word.is_quoted and is_like_figure(word.text)) {
+
+  // A mistyped figure, such as l05, would pass for a word of the name, unless it's the only one.
+  if name.size > 1 and name.any(word => not word.is_quoted and has_digit(word.text)) {
     message = "there's a figure inside \"{town}\". If that's one town, put it in quotes"
     fail Mistake { line: line.number, message }
   }

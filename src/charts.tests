@@ -158,7 +158,7 @@ test "of all the ways to fill three rows, only the two triangles are accepted" {
 test "a figure that's mistyped, negative or 0 is refused" {
   expect refusal("units: km\nA\n{each("1O5", "-4", ".5", "12,5", "1.204", "100000")} B")
     .contains("isn't a distance")
-  expect refusal("units: km\nA\nl05 B").starts_with(`3: expected 1 distance before "l05 B"`)
+  expect refusal("units: km\nA\nl05 B").starts_with(`3: there's a figure inside "l05 B"`)
   expect refusal("units: km\nA\n0 B") == "3: two towns can't be 0 apart; write - for a gap"
 }
 

@@ -29,7 +29,7 @@ test "an upper triangle has each name at the foot of its column" {
 
 test "a triangle reads back with the same towns and figures" (shape: Shape, unit: Unit, count: u8) {
   awkward: List<Text> = [
-    "29 Palms", "Ayr", "-", "Camp #9", "~x", "A - B", "東京", "units: km", "No.1",
+    "29 Palms", "Ayr", "-", "Camp #9", "~x", "A - B", "東京", "units: km", "No.1", "Route A9",
   ]
   names = awkward[..Int(count) % awkward.size + 1]
   text = draw(names, unit, shape, (a, b) => Cell { number: "{(1 << a) + (1 << b)}", marks: "!?" })
