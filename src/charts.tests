@@ -140,6 +140,12 @@ test "a figure too few is refused, wherever it was" {
   }
 }
 
+test "a word isn't taken as a gap just because it begins with ~" {
+  expect refusal("units: km\nAyr\n~169Fort William").starts_with(`3: "~169Fort" isn't a distance`)
+  expect refusal("units: km\nAyr\n5 Bath\n7 ~Fort William")
+    .starts_with(`4: "~Fort" isn't a distance`)
+}
+
 test "of all the ways to fill three rows, only the two triangles are accepted" {
   var accepted = List<Text>()
   for counts in 0..4096 {
