@@ -146,6 +146,30 @@ test "a word isn't taken as a gap just because it begins with ~" {
     .starts_with(`4: "~Fort" isn't a distance`)
 }
 
+test "a cell that's run into its neighbor is refused, whatever it holds" {
+  cell = each("7", "1,204.5", "7!?", "-", "—", "?", "~", "~7", "~112654.1!?")
+  var whole = rows_of(each(Shape.all), each(2..=5))
+  for index, edit row in whole {
+    row = row.map(word => if word == names[index] { word } else { cell })
+  }
+
+  expect refusal(text_of(whole)) == "accepted"
+  for index, row in whole {
+    for at in 1..row.size {
+      var rows = copy whole
+      joined = row[at - 1] + rows[index].remove(at)
+      rows[index][at - 1] = joined
+
+      // A quote parts two words as well as a space does.
+      if joined.has('"') {
+        expect read("c", text_of(rows)) == read("c", text_of(whole))
+      } else {
+        expect refusal(text_of(rows)) != "accepted"
+      }
+    }
+  }
+}
+
 test "of all the ways to fill three rows, only the two triangles are accepted" {
   var accepted = List<Text>()
   for counts in 0..4096 {
