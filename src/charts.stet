@@ -125,11 +125,17 @@ fn read_unit(heading: Line) -> Unit {
 }
 
 // An estimate from an earlier run is a gap, so that it can never come back as a known entry.
-fn is_gap(text: Str) -> Bool { text is "-" | "–" | "—" | "?" or text.starts_with("~") }
+fn is_gap(text: Str) -> Bool {
+  match text.strip_prefix("~") {
+    some(estimate) => estimate.trim_chars(ascii_set("0123456789.,!?")).is_empty()
+    none => text is "-" | "–" | "—" | "?"
+  }
+}
 
-// This is true of a mistyped figure too, such as 1O5, so that it isn't taken as part of a name.
+// This is true of a mistyped figure too, such as 1O5 or ~l5, so that it isn't taken as a name.
 fn is_like_figure(text: Str) -> Bool {
-  text.trim_chars(ascii_set("+-.,")).get(0) is some(first) and first.is_digit()
+  text.starts_with("~")
+    or (text.trim_chars(ascii_set("+-.,")).get(0) is some(first) and first.is_digit())
 }
 
 fn has_digit(text: Str) -> Bool { text.char_list().any(char => unicode.is_digit(char)) }
