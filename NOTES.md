@@ -27,7 +27,8 @@
 ## Other rules
 - A figure is from 0.1 to 99,999.9, with at most one decimal place. 1,204 is accepted, while 0, 12,5
   and 1.204 are refused. `?`, long dashes and `~` with or without a number are gaps, like `-`.
-- A chart has to state its units, and can't list a town twice. Files are UTF-8.
+- A chart has to state its units, and can't list a town twice.
+- Files are UTF-8. Any of Unicode's line endings, such as a lone CR or a form feed, ends a line.
 - A name with a digit needs quotes, unless it's one word that doesn't begin like a figure, as A1 is.
 - Names match whatever their case and spacing, and are printed as they were first spelled. Names that
   differ in accents or punctuation are different towns, and `check` points them out.

@@ -12,13 +12,23 @@ pub data Line { number: Int, words: List<Word> }
 // Returns the lines that aren't blank or just a comment.
 pub fn read_lines(text: Str) -> List<Line> {
   var lines = List<Line>()
-  for index, line in text.trim_prefix("\u{feff}").lines() {
+  for index, line in with_plain_endings(text.trim_prefix("\u{feff}")).lines() {
     number = index + 1
     words = read_words(line, number)
     if not words.is_empty() { lines.push(Line { number, words }) }
   }
 
   lines
+}
+
+// `lines` only knows LF and CR LF, so a comment would run on past any of Unicode's other endings.
+fn with_plain_endings(text: Str) -> Text {
+  var plain = text.replace("\r\n", "\n")
+  for ending in ["\r", "\u{b}", "\u{c}", "\u{85}", "\u{2028}", "\u{2029}"] {
+    plain = plain.replace(ending, "\n")
+  }
+
+  plain
 }
 
 fn read_words(line: Str, number: Int) -> List<Word> {
