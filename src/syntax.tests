@@ -8,6 +8,10 @@ test "a comment doesn't swallow the next line when its own ends oddly" {
     == ["1: Ayr", "2: Bath", "3: Cork"]
 }
 
+test "a # begins a comment without a space before it" {
+  expect listing("5 Bath# checked") == ["1: 5 Bath"]
+}
+
 // Every way that Unicode has to end a line.
 table Ending          | typed: Str {
   lf                  | "\n"
