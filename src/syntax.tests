@@ -12,6 +12,12 @@ test "a # begins a comment without a space before it" {
   expect listing("5 Bath# checked") == ["1: 5 Bath"]
 }
 
+test "a comment changes nothing before it, whatever it says" (comment: Text) {
+  line = each("", "units: km", "5 Bath", "Ayr 5", "Ayr ~5!?", `7 - "Camp #9"`, "“Camp#9” 7")
+  on_one_line = unicode.words(comment).join(" ")
+  expect read_lines("{line}{each("", " ")}#{on_one_line}") == read_lines(line)
+}
+
 // Every way that Unicode has to end a line.
 table Ending          | typed: Str {
   lf                  | "\n"
