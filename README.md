@@ -18,7 +18,8 @@ Put each chart in its own text file. Give its units, and then a row for each tow
     147    -  Glasgow                             Carlisle
 
 Write `-` for a missing entry. The columns needn't line up, and `#` begins a comment. Put quotes
-around a name that has a number in it, such as `"29 Palms"`. An itinerary has one town on each line.
+around a name that has a number or a `#` in it, such as `"29 Palms"`. An itinerary has one town on
+each line.
 
 ## Trying it
 In the folder examples/:

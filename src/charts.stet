@@ -146,8 +146,9 @@ fn is_cell(word: Word) -> Bool {
 
 // Puts quotes around a town's name if it wouldn't read back without them.
 pub fn written_name(name: Str) -> Text {
-  needs_quotes = (name.has(' ') and has_digit(name))
-    or name.words().any(word => is_gap(word) or is_like_figure(word) or word.starts_with("#"))
+  needs_quotes = name.has('#')
+    or (name.has(' ') and has_digit(name))
+    or name.words().any(word => is_gap(word) or is_like_figure(word))
   if needs_quotes { "\"{name}\"" } else { name }
 }
 

@@ -43,14 +43,16 @@ fn read_words(line: Str, number: Int) -> List<Word> {
       fail Mistake { line: number, message: "quotes need a name between them, and one at each end" }
     }
 
-    for text in unicode.words(part) {
-      if not is_quoted and text.starts_with("#") { return words }
+    (typed, comment) = if is_quoted { (part, none) } else { part.cut('#') }
+    for text in unicode.words(typed) {
       if text.char_list().any(char => char.is_unsafe_to_print()) {
         fail Mistake { line: number, message: "this line has a control character" }
       }
 
       words.push(Word { text, is_quoted })
     }
+
+    if comment is not none { break }
   }
 
   words

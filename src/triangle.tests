@@ -40,3 +40,15 @@ test "a triangle reads back with the same towns and figures" (shape: Shape, unit
     expect entry.figure.tenths == 10 * ((1 << entry.row) + (1 << entry.column))
   }
 }
+
+test "every short name of awkward characters reads back" {
+  keys = ["", " ", "a", "1", "１", "#", "~", "-", "—", "?", "!", "."]
+  shape = each(Shape.all)
+  for spelling in 0..keys.size.pow(4) {
+    typed = List.filled_by(4, at => keys[spelling / keys.size.pow(at) % keys.size]).join("")
+    if typed.is_blank() { continue }
+    names: List<Text> = ["Ayr", typed.words().list().join(" "), "Cork"]
+    text = draw(names, :km, shape, (_, _) => Cell { number: "7" })
+    expect charts.read("c", text).towns == names
+  }
+}
