@@ -34,3 +34,25 @@ test "towns along one road are merged in little memory" {
   text = tasks.isolated(limits, () => merged(atlas, notes, style).text)
   expect text.lines()[town_count].starts_with("~399  ~398  ~397")
 }
+
+type Layout = road | ring | ladder | tree | islands
+
+fn Layout.joins(self, a: Int, b: Int) -> Bool {
+  match self {
+    :road => b == a + 1
+    :ring => b == a + 1 or b - a == town_count - 1
+    :ladder => b == a + 2 or (b == a + 1 and a % 2 == 0)
+    :tree => a == (b - 1) / 2
+    :islands => b == a + 2
+  }
+}
+
+test "a triangle's memory depends on its cells, however long its chains are" {
+  layout = each(Layout.all)
+  atlas = sparse_atlas((a, b) => layout.joins(a, b))
+  notes = notes_on(atlas)
+  stops = List.filled_by(town_count, town => town)
+  triangle = tasks.isolated(limits, () => merged(atlas, notes, style).text)
+  expect triangle.lines()[town_count].ends_with("T399")
+  expect tasks.isolated(limits, () => tour(atlas, notes, stops, style).text).ends_with(triangle)
+}
