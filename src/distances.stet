@@ -41,83 +41,58 @@ pub spec fn is_right(roads: Roads, pair: Pair, distance: Distance) -> Bool {
   }
 }
 
-// The distances among some towns.
-pub type Distances { by_pair: Map<Pair, Distance> }
+// The distances among some towns. It keeps the routes to each town that's the second of a missing
+// pair, and not the chains, which would take memory in the cube of the number of towns.
+pub type Distances { routes: Map<Town, Routes> }
 
 pub spec fn Distances.are_for(self, roads: Roads) -> Bool {
-  every pair, distance in @by_pair { is_right(roads, pair, distance) }
+  every town, routes in @routes { routes.destination == town and routes.are_for(roads) }
 }
 
-pub spec fn Distances.has(self, a: Town, b: Town) -> Bool { @by_pair.has(Pair.of(a, b)) }
+pub spec fn Distances.has(self, roads: Roads, a: Town, b: Town) -> Bool {
+  roads.known(a, b) is not none or @routes.has(max(a, b))
+}
 
-pub spec fn Distances.cover(self, towns: [Town]) -> Bool {
+pub spec fn Distances.cover(self, roads: Roads, towns: [Town]) -> Bool {
   every a in towns {
-    every b in towns { a == b or @has(a, b) }
-  }
-}
-
-// There's a distance from each of `firsts` to each of `seconds` that has a higher number.
-spec fn reach(by_pair: Map<Pair, Distance>, firsts: [Town], seconds: [Town]) -> Bool {
-  every second in seconds {
-    every first in firsts { first >= second or by_pair.has(Pair { first, second }) }
+    every b in towns { a == b or @has(roads, a, b) }
   }
 }
 
 pub fn Distances.among(roads: Roads, towns: [Town]) -> Distances {
-  claim result.are_for(roads) and result.cover(towns)
+  claim result.are_for(roads) and result.cover(roads, towns)
 
-  var by_pair = Map<Pair, Distance>()
+  var routes = Map<Town, Routes>()
   for done, second in towns {
-    invariant every pair, distance in by_pair { is_right(roads, pair, distance) }
-
-    // Each pair is filled in when the loop comes to its second town.
-    invariant reach(by_pair, towns, towns[..done])
-
-    var gaps = List<Town>()
-    for at, first in towns {
-      invariant every pair, distance in by_pair { is_right(roads, pair, distance) }
-      invariant reach(by_pair, towns, towns[..done])
-      invariant every town in towns[..at] {
-        town >= second or gaps.has(town) or by_pair.has(Pair { first: town, second })
-      }
-
-      invariant every town in gaps { roads.known(town, second) is none }
-
-      if first >= second { continue }
-      match roads.known(first, second) {
-        some(length) => by_pair[Pair { first, second }] = :charted(length)
-        none => gaps.push(first)
-      }
+    invariant every town, found in routes { found.destination == town and found.are_for(roads) }
+    invariant every town in towns[..done] {
+      routes.has(town)
+        or every first in towns { first >= town or roads.known(first, town) is not none }
     }
 
-    if gaps.is_empty() { continue }
-    routes = Routes.to(roads, second)
-    for at, first in gaps {
-      invariant reach(by_pair, towns, towns[..done])
-      invariant every town in towns {
-        town >= second or gaps[at..].has(town) or by_pair.has(Pair { first: town, second })
-      }
-
-      by_pair[Pair { first, second }] = match routes.chain_from(roads, first) {
-        some(chain) => :estimate(chain)
-        none => :unknown
-      }
+    if towns.any(first => first < second and roads.known(first, second) is none) {
+      routes[second] = Routes.to(roads, second)
     }
   }
 
-  Distances { by_pair }
+  Distances { routes }
 }
 
-pub fn Distances.between(self, from: Town, to: Town) -> read Distance {
-  proved require @has(from, to)
-  claim every roads: Roads {
-    if @are_for(roads) { is_right(roads, Pair.of(from, to), result) }
+pub fn Distances.between(self, roads: Roads, from: Town, to: Town) -> Distance {
+  proved require @are_for(roads) and @has(roads, from, to)
+  claim is_right(roads, Pair.of(from, to), result)
+
+  pair = Pair.of(from, to)
+  if roads.known(pair.first, pair.second) is some(length) { return :charted(length) }
+  match @routes[pair.second].chain_from(roads, pair.first) {
+    some(chain) => :estimate(chain)
+    none => :unknown
   }
-
-  @by_pair[Pair.of(from, to)]
 }
 
-pub proof fn same_in_both_directions(distances: Distances, a: Town, b: Town) {
-  require distances.by_pair.has(Pair.of(a, b)) or distances.by_pair.has(Pair.of(b, a))
-  claim distances.between(a, b) == distances.between(b, a)
+pub proof fn same_in_both_directions(distances: Distances, roads: Roads, a: Town, b: Town) {
+  require distances.are_for(roads) and (distances.has(roads, a, b) or distances.has(roads, b, a))
+  claim if distances.between(roads, a, b) returns there {
+    if distances.between(roads, b, a) returns back { there == back }
+  }
 }

@@ -49,7 +49,7 @@ pub fn tour(atlas: Atlas, notes: Notes, stops: [Town], style: Style) -> Report {
 
   towns = Set.of(stops).keys()
   distances = Distances.among(atlas.roads, towns)
-  legs = tours.legs(stops, distances)
+  legs = tours.legs(atlas.roads, stops, distances)
   rows = rows_of(atlas, notes, legs, style.unit)
   var text = unicode.format_table(rows.map(row => row.columns()), [:left, :right])
   text.add("\n{chart_of(atlas, notes, towns, distances, style)}")
@@ -170,14 +170,14 @@ fn cell_of(
 
 // What follows the triangle is in comments, so that the whole of it can be read as a chart.
 fn chart_of(atlas: Atlas, notes: Notes, towns: [Town], distances: Distances, style: Style) -> Text {
-  proved require distances.are_for(atlas.roads) and distances.cover(towns)
+  proved require distances.are_for(atlas.roads) and distances.cover(atlas.roads, towns)
   proved require towns.all_distinct(town => town)
   claim before cell_of(_, pair, distance, _, _) { is_right(atlas.roads, pair, distance) }
 
   names = towns.map(town => atlas.names[town])
   var has_estimate = false, has_gap = false, cited = Set<Pair>()
   var text = triangle.draw(names, style.unit, style.shape, (row, column) => {
-    distance = distances.between(towns[row], towns[column])
+    distance = distances.between(atlas.roads, towns[row], towns[column])
     match distance {
       :charted(_) => {}
       :estimate(_) => has_estimate = true

@@ -55,18 +55,14 @@ pub spec fn are_legs(roads: Roads, stops: [Town], all: [Leg]) -> Bool {
   }
 }
 
-pub fn legs(stops: [Town], distances: Distances) -> List<Leg> {
-  proved require is_tour(stops) and distances.cover(stops)
-  claim result.size == stops.size - 1
-  claim every at, leg in result { leg.from == stops[at] and leg.to == stops[at + 1] }
-  claim every roads: Roads {
-    if distances.are_for(roads) { are_legs(roads, stops, result) }
-  }
+pub fn legs(roads: Roads, stops: [Town], distances: Distances) -> List<Leg> {
+  proved require is_tour(stops) and distances.are_for(roads) and distances.cover(roads, stops)
+  claim are_legs(roads, stops, result)
 
   var all = List<Leg>()
   for at in 1..stops.size {
     (from, to) = (stops[at - 1], stops[at])
-    all.push(Leg { from, to, distance: distances.between(from, to) })
+    all.push(Leg { from, to, distance: distances.between(roads, from, to) })
   }
 
   all

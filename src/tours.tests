@@ -27,6 +27,6 @@ test "a tour has to go somewhere" {
 
 test "a total counts its estimated and unknown legs" {
   distances = Distances.among(sample().roads, [0, 1, 2, 3])
-  expect total(legs([0, 1, 2, 0, 3], distances))
+  expect total(legs(sample().roads, [0, 1, 2, 0, 3], distances))
     == Total { length: 60_000_000, estimated_legs: 1, unknown_legs: 1 }
 }
