@@ -126,6 +126,10 @@ fn read_unit(heading: Line) -> Unit {
 
 // An estimate from an earlier run is a gap, so that it can never come back as a known entry.
 fn is_gap(text: Str) -> Bool {
+  // The claims that no figure is lost let off whatever is a gap, so a figure must never be one.
+  claim if text.get(0) is some(first) and first.is_digit() { not result }
+  claim if text.starts_with("~") and text.bytes.any(byte => byte.is_letter()) { not result }
+
   match text.strip_prefix("~") {
     some(estimate) => estimate.trim_chars(ascii_set("0123456789.,!?")).is_empty()
     none => text is "-" | "–" | "—" | "?"

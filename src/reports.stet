@@ -85,7 +85,11 @@ fn rows_of(atlas: Atlas, notes: Notes, legs: [Leg], unit: Unit) -> List<Row> {
 
 fn leg_row(atlas: Atlas, notes: Notes, leg: Leg, unit: Unit) -> Row {
   claim is_marked(notes, leg.pair(), leg.distance, result.marks)
-  claim result.amount.starts_with(leg.distance.text(unit))
+  claim if leg.distance is :unknown {
+    result.amount == "-"
+  } else {
+    result.amount == leg.distance.text(unit) + " " + unit.symbol
+  }
 
   number = leg.distance.text(unit)
   Row {
