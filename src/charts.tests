@@ -21,7 +21,7 @@ test "an upper triangle has them after it" {
 }
 
 test "a gap or an old estimate keeps its column, and gives no entry" {
-  expect listing("units: km\nA {each("-", "?", "—", "~15")} 20\nB 30!?\nC")
+  expect listing("units: km\nA {each("-", "?", "–", "—", "~15")} 20\nB 30!?\nC")
     == ["A/C 20 km", "B/C 30 km"]
 }
 
@@ -197,6 +197,7 @@ test "other mistakes are named" {
   expect refusal("units: km") == "0: the chart has no towns"
   expect refusal(each("A\n1 B", "units: yards\nA")).starts_with("1: a chart begins with")
   expect refusal("units: km\nAyr\n1 AYR") == "3: AYR is already on line 2"
+  expect refusal("units: km\nKöln\n1 KÖLN") == "3: KÖLN is already on line 2"
   expect refusal("units: km\nA\n1") == "3: this row has no town"
   expect refusal(each("units: km\n\"A", "units: km\n\" \"")).starts_with("2: quotes need")
   expect refusal("units: km\nA\u{1b}") == "2: this line has a control character"

@@ -21,7 +21,7 @@ test "miles and kilometers convert both ways" {
 }
 
 test "a unit has several spellings" {
-  expect Unit.read(each("mi", "Miles")) == :miles
-  expect Unit.read(each("KM", "kilometres", "kilometers")) == :km
+  expect Unit.read(each("mi", "mile", "Miles")) == :miles
+  expect Unit.read(each("KM", "kilometre", "kilometres", "kilometer", "kilometers")) == :km
   expect Unit.read("m") is none
 }

@@ -104,6 +104,14 @@ test "check points out a town that's spelled two ways" with scenarios {
   })
 }
 
+test "check points out every such town" with scenarios {
+  with_tool(() => {
+    write_file("dotted", "units: km\nCork. 5\nAyr.")
+    stdout = run_command("check north dotted").stdout
+    expect stdout.contains(`? "Ayr" and "Ayr."`) and stdout.contains(`? "Cork" and "Cork."`)
+  })
+}
+
 test "the tolerance and the margin can be chosen" with scenarios {
   with_tool(() => {
     expect run_command("check north rival --tolerance 18%").exit_code == 1

@@ -3,6 +3,10 @@ fn listing(text: Str) -> List<Text> {
   read_lines(text).map(line => "{line.number}: {join(line.words)}")
 }
 
+test "a no-break space parts words, as in text that's pasted from a web page" {
+  expect listing("5\u{a0}Fort\u{a0} William") == ["1: 5 Fort William"]
+}
+
 test "a comment doesn't swallow the next line when its own ends oddly" {
   expect listing("Ayr\nBath # lunch{each("\r", "\u{2028}")}Cork\n")
     == ["1: Ayr", "2: Bath", "3: Cork"]

@@ -26,5 +26,15 @@ diff expected out
 expect_exit 2 "$PROGRAM" merge missing
 expect_text err 'no such file or folder'
 
+expect_exit 3 sh -c '"$0" merge chart >&-' "$PROGRAM"
+expect_text err 'the output is incomplete'
+
+# A line break in a file's name mustn't end the comment that cites it.
+odd_name=$(printf 'two\nlines')
+printf 'units: miles\nAyr 200\nBath\n' > "$odd_name"
+expect_exit 0 "$PROGRAM" merge chart "$odd_name"
+mv out merged
+expect_exit 0 "$PROGRAM" check merged
+
 expect_exit 0 "$PROGRAM" --help
 expect_text out usage
