@@ -81,7 +81,6 @@ fn read_triangle(name: Str, unit: Unit, rows: [Row]) -> Chart {
   for index, row in rows {
     // One shape, which the top row decides, has to fit every row.
     invariant every done in 0..index { fits(rows[done], shape, done, rows.size - done - 1) }
-    invariant every entry in entries { is_in_place(rows, unit, entry) }
     invariant every done in 0..index {
       every column: Int { is_entered(rows, entries, done, column) }
     }

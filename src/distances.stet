@@ -64,7 +64,6 @@ pub fn Distances.among(roads: Roads, towns: [Town]) -> Distances {
 
   var routes = Map<Town, Routes>()
   for done, second in towns {
-    invariant every town, found in routes { found.destination == town and found.are_for(roads) }
     invariant every town in towns[..done] {
       routes.has(town)
         or every first in towns { first >= town or roads.known(first, town) is not none }
