@@ -73,13 +73,14 @@ An estimate or a total has the marks of the entries that it's made from.
 | `--shape upper` | `lower` | Which triangle to print |
 
 It exits with 1 if `check` finds something or a tour has a leg with no distance, with 2 if an option
-or a file can't be read, and with 3 if the output can't be written.
+or a file can't be read, and with 3 if the output can't be written. If a pipe's reader stops early, as
+`head` does, it exits quietly with 141.
 
 ## What's proved, and what's tested
 These are proved, for any charts:
 - Once its lines are split into names and cells, a chart is accepted only if its rows make a whole
   lower or upper triangle. Each figure is entered for the row and the column where it stands, and
-  none is lost or made up.
+  none is lost or made up. Outside quotes, a word with a digit never joins a longer name.
 - Merging keeps every figure of every chart, with its source, under its own two towns and in the
   order of the charts. The first is used exactly, and never an average.
 - A distance is the same in both directions. A mile is exactly 1.609344 km.
@@ -87,10 +88,10 @@ These are proved, for any charts:
   is shorter, and stays unknown only if there's no chain. An estimate's number is written with a
   `~`.
 - Two towns are found to be in dispute just when two of their figures differ beyond the tolerance.
-- A figure is found to be too long just when some third town beats it by more than the margin, and
-  the shortcut that's found is a shortest one. An entry "may be too short" just when two or more of
-  those shortcuts use it. An entry has a `!` or a `?` note just when one of these was found about
-  it.
+- A figure is found to be too long just when some third town beats it by more than the margin, going
+  by the figures that are in use, and the shortcut that's found is a shortest one. An entry "may be
+  too short" just when two or more of those shortcuts use it. An entry has a `!` or a `?` note just
+  when one of these was found about it.
 - A tour has a leg from each stop to the next, with the right distance for those two. Its total is
   their exact sum, has a `~` just when a leg is estimated, and is "unknown" if a leg has no
   distance.
@@ -98,18 +99,20 @@ These are proved, for any charts:
   has such a note.
 
 The proofs stop at both ends, and these are only tested:
-- Reading: splitting text into words, telling a cell from a name, reading a figure's digits,
-  accepting every good chart, and finding an itinerary's stops. Which spellings are the same town is
-  left to Unicode's rules for case.
-- Handing the options and the charts, in order, from the command line to the proved steps.
+- Reading: splitting text into lines, comments and words, reading a chart's units, telling a cell
+  from a name, which signs are gaps, reading a figure's digits, accepting every good chart, and
+  finding an itinerary's stops. Which spellings are the same town is left to Unicode's rules for
+  case.
+- Reading the options, and handing them and the charts, in order, to the proved steps.
 - Writing: the digits of a length (though the function that rounds it is proved to give the nearest
   tenth), putting each cell and mark in its place beside the right names, the words and citations of
-  a note, which notes are printed, the hint about spellings, and the exit codes.
+  a note, which towns and notes are printed, the hint about spellings, and the exit codes.
 
 All that `check`, `merge` and `tour` print, but for its spacing and the order of its notes, is
 compared with a plain model on generated charts and options. Where two ways are equally short, the
-model accepts either. A cell too many or too few is tried at every place in charts of up to five
-towns, and all three commands are run on 1,050 towns.
+model accepts either. A cell too many or too few, and a lost space beside a cell, are tried at every
+place in charts of up to five towns. All three commands are run on 1,050 towns, and the memory that
+a triangle takes is tested on 400.
 
 It isn't proved that the program never stops with a panic. Some indexes and sums are checked as it
 runs, and so is the rule that an entry is above 0 and joins two different towns.
