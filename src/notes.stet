@@ -4,6 +4,7 @@ import ./atlas { Atlas, Pair, Reading }
 import ./distances { Distance }
 import ./findings { Findings, Suspect }
 import ./lengths { Unit }
+import ./lookalikes
 
 pub table Doubt | mark: Str {
   disputed      | "!"
@@ -173,6 +174,18 @@ fn too_short_note(atlas: Atlas, pair: Pair, count: Int, unit: Unit) -> Note {
 
   heading = "{pair_name(atlas, pair)}: may be too short, as it makes {count} others look too long"
   Note { doubt: :suspect, heading, details: [citation(atlas.readings[pair][0], unit)] }
+}
+
+// A note for each group of names that may be one town. These aren't about an entry, so they're kept
+// out of `Notes`, and never mark a distance.
+pub fn spelling_notes(atlas: Atlas) -> List<Note> {
+  lookalikes.groups(atlas.names).map(group => spelling_note(group))
+}
+
+fn spelling_note(group: [Text]) -> Note {
+  heading = "{group.map(name => "\"{name}\"").join(" and ")} are taken as different towns"
+  advice = "If they're the same, spell them alike, so that the charts are joined there"
+  Note { doubt: :suspect, heading, details: [advice] }
 }
 
 fn pair_name(atlas: Atlas, pair: Pair) -> Text {

@@ -4,8 +4,7 @@ import ./atlas { Atlas, Pair }
 import ./charts { Shape }
 import ./distances { Distance, Distances, is_right }
 import ./lengths { Unit }
-import ./lookalikes
-import ./notes { Doubt, Notes, are_marks, rests_on }
+import ./notes { Doubt, Notes, are_marks, rests_on, spelling_notes }
 import ./roads { Town }
 import ./tours { Leg }
 import ./triangle { Cell }
@@ -23,11 +22,8 @@ pub fn check(atlas: Atlas, notes: Notes) -> Report {
     for note in pair_notes { text.add("{note.lines().join("\n")}\n\n") }
   }
 
-  alike = lookalikes.groups(atlas.names)
-  for group in alike {
-    text.add("? {group.map(name => "\"{name}\"").join(" and ")} are taken as different towns\n")
-    text.add("    If they're the same, spell them alike, so that the charts are joined there\n\n")
-  }
+  alike = spelling_notes(atlas)
+  for note in alike { text.add("{note.lines().join("\n")}\n\n") }
 
   doubtful = notes.by_pair.size + alike.size
   verdict = if doubtful == 0 { "none is in doubt" } else { "{doubtful} to look up again" }
