@@ -4,7 +4,7 @@ import ./atlas { Atlas, Pair }
 import ./charts { Shape }
 import ./distances { Distance, Distances, is_right }
 import ./lengths { Unit }
-import ./notes { Doubt, Notes, are_marks, rests_on, spelling_notes }
+import ./notes { Doubt, Note, Notes, are_marks, rests_on, spelling_notes }
 import ./roads { Town }
 import ./tours { Leg }
 import ./triangle { Cell }
@@ -200,9 +200,14 @@ fn chart_of(atlas: Atlas, notes: Notes, towns: [Town], distances: Distances, sty
   }
 
   for pair, pair_notes in notes.by_pair {
-    if not cited.has(pair) { continue }
-    for line in pair_notes.flat_map(note => note.lines()) { text.add("# {line}\n") }
+    if cited.has(pair) { text.add(as_comments(pair_notes)) }
   }
 
+  // These cover the whole atlas, since a town that's split in two can lengthen any chain.
+  text.add(as_comments(spelling_notes(atlas)))
   text
+}
+
+fn as_comments(all: [Note]) -> Text {
+  all.flat_map(note => note.lines()).map(line => "# {line}\n").join("")
 }
