@@ -407,7 +407,7 @@ test "a reader that goes away ends the tool with 141" with scenarios {
 }
 
 fn run_on(case: Case, command: Str, input: Str = "") -> CommandResult {
-  for index, chart in case.charts { write_file("c{index}", chart.file_text()) }
+  for index, chart in case.charts { write_file("c{index}", chart.file_text(case.has_lookalikes)) }
   run_command("{command} {case.arguments()}", input: input)
 }
 
@@ -438,7 +438,7 @@ test "check reports just what the model does" (case: Case) with scenarios {
 }
 
 fn run_tour(case: Case, plan: [Town]) -> CommandResult {
-  run_on(case, "tour -", plan.map(town => town.name).join("\n"))
+  run_on(case, "tour -", plan.map(town => town.spelled(case.has_lookalikes)).join("\n"))
 }
 
 // Where ways are equally short, the model takes the one that the program names.
@@ -497,6 +497,7 @@ test "all three commands print what the model does, on busy charts" with scenari
       "!? estimate",
       "legs are estimated",
       "no distance, and the rest",
+      "are taken as different towns",
     ] {
       expect seen.count(sign) >= 5
     }

@@ -2,7 +2,19 @@
 import random
 
 // With few towns and few figures, charts overlap, agree and tie often.
-pub type Town = a | b | c | d | e | f
+// A case that has lookalikes spells them as in `alike`, and `letters` is what those have in common.
+pub table Town | alike: Str | letters: Str {
+  a            | "on"       | "on"
+  b            | "st"       | "st"
+  c            | "ön"       | "on"
+  d            | "st."      | "st"
+  e            | "o n"      | "on"
+  f            | "no"       | "no"
+}
+
+pub fn Town.spelled(self, has_lookalikes: Bool) -> Text {
+  if has_lookalikes { @alike } else { @name }
+}
 
 // Some of these are exactly a tolerance or a margin apart, and some a tenth more.
 pub table Cell   | written: Str | tenths: Int? {
@@ -62,18 +74,19 @@ fn distinct(towns: [Town]) -> List<Town> {
 
 fn Drawn.cell(self, a: Int, b: Int) -> Cell { @cells[max(a, b)][min(a, b)] }
 
-fn Drawn.name(self, town: Town) -> Text {
-  if @is_in_capitals { town.name.upper_ascii() } else { town.name }
+fn Drawn.name(self, town: Town, has_lookalikes: Bool) -> Text {
+  name = town.spelled(has_lookalikes)
+  if @is_in_capitals { name.upper_ascii() } else { name }
 }
 
-pub fn Drawn.file_text(self) -> Text {
+pub fn Drawn.file_text(self, has_lookalikes: Bool) -> Text {
   towns = distinct(@listed)
   var text = "units: {@unit.name}"
   for row in 0..towns.size {
     text.add("\n")
     for column in 0..towns.size {
       if column == row {
-        text.add(" {@name(towns[row])}")
+        text.add(" {@name(towns[row], has_lookalikes)}")
       } else if (column > row) == (@shape == :upper) {
         text.add(" {@cell(row, column).written}")
       }
@@ -84,7 +97,14 @@ pub fn Drawn.file_text(self) -> Text {
 }
 
 // What the user has and asks for. The charts are in the files c0, c1 and c2.
-pub data Case { charts: [Drawn; 3], units: Unit?, shape: Shape?, tolerance: Limit?, margin: Limit? }
+pub data Case {
+  charts: [Drawn; 3],
+  units: Unit?,
+  shape: Shape?,
+  tolerance: Limit?,
+  margin: Limit?,
+  has_lookalikes: Bool,
+}
 
 fn one_of<T: Copy>(edit rng: random.Rng, items: [T]) -> T {
   rng.choice(items) else panic("there's something to choose from")
@@ -121,6 +141,7 @@ pub fn Case.busy(edit rng: random.Rng) -> Case {
     shape: one_or_none(edit rng, Shape.all),
     tolerance: one_or_none(edit rng, Limit.all),
     margin: one_or_none(edit rng, Limit.all),
+    has_lookalikes: rng.chance(0.5),
   }
 }
 
@@ -139,7 +160,7 @@ pub fn Case.towns(self) -> List<Town> { distinct(@charts.flat_map(chart => chart
 
 fn Case.name(self, town: Town) -> Text {
   chart = @charts.first_where(one => one.listed.has(town)) else panic("some chart lists the town")
-  chart.name(town)
+  chart.name(town, @has_lookalikes)
 }
 
 fn Case.label(self, from: Town, to: Town) -> Text { "{@name(from)} to {@name(to)}" }
@@ -251,11 +272,29 @@ pub fn Case.notes(self, checked: Str) -> List<Note> {
   notes
 }
 
+// A note for each group of towns that are spelled nearly alike, wherever they are in the charts.
+fn Case.warnings(self) -> List<List<Text>> {
+  if not @has_lookalikes { return [] }
+
+  var all = List<List<Text>>()
+  for town in @towns() {
+    group = @towns().filter(other => other.letters == town.letters)
+    if group.size < 2 or group[0] != town { continue }
+    all.push([
+      "? \"{group.map(one => @name(one)).join(`" and "`)}\" are taken as different towns",
+      "If they're the same, spell them alike, so that the charts are joined there",
+    ])
+  }
+
+  all
+}
+
 // What a command prints, but for its spacing, its blank lines and the order of its notes.
 pub data Printed { exit_code: Int, lines: List<Text>, notes: List<List<Text>> }
 
 pub fn Case.check(self, notes: [Note]) -> Printed {
-  doubtful = @pairs().count(((from, to)) => notes.any(note => note.is_about(from, to)))
+  doubtful =
+    @pairs().count(((from, to)) => notes.any(note => note.is_about(from, to))) + @warnings().size
   known = @pairs().count(((from, to)) => @known(from, to) is not none)
   verdict = if doubtful == 0 { "none is in doubt" } else { "{doubtful} to look up again" }
   summary = "Checked {counted(known, "distance", "distances")} among "
@@ -263,7 +302,7 @@ pub fn Case.check(self, notes: [Note]) -> Printed {
   Printed {
     exit_code: min(doubtful, 1),
     lines: [summary],
-    notes: notes.map(note => note.lines).sorted(),
+    notes: (notes.map(note => note.lines) + @warnings()).sorted(),
   }
 }
 
@@ -302,7 +341,7 @@ fn Case.way(self, from: Town, to: Town, legs: [Text]) -> Way? {
   all = @ways_on(Way { towns: [from], length: 0 }, to)
   shortest = try all.map(way => way.length).min()
   ties = all.filter(way => way.length == shortest)
-  leg = legs.first_where(line => line.starts_with(@label(from, to))) else ""
+  leg = legs.first_where(line => line.starts_with("{@label(from, to)} ")) else ""
   ties.first_where(way => leg.ends_with(@explanation(way))) else ties[0]
 }
 
@@ -370,7 +409,11 @@ fn Answers.triangle(self, towns: [Town]) -> Printed {
     lines.push("# A marked distance rests on an entry that's in doubt:")
   }
 
-  Printed { exit_code: 0, lines, notes: cited.map(note => note.lines).sorted() }
+  Printed {
+    exit_code: 0,
+    lines,
+    notes: (cited.map(note => note.lines) + @case.warnings()).sorted(),
+  }
 }
 
 pub fn Answers.merge(self) -> Printed { @triangle(@case.towns()) }
