@@ -56,3 +56,56 @@ test "a triangle's memory depends on its cells, however long its chains are" {
   expect triangle.lines()[town_count].ends_with("T399")
   expect tasks.isolated(limits, () => tour(atlas, notes, stops, style).text).ends_with(triangle)
 }
+
+// Most of these look like another, and many have a sign that means something in a chart.
+table Name | written: Str {
+  umlaut   | "Zürich"
+  plain    | "Zurich"
+  spaced   | "Zu rich"
+  hash     | "Camp #9"
+  digit    | "Camp 9"
+  dash     | "-"
+  query    | "?"
+  tilde    | "~7"
+  seven    | "7"
+  heading  | "units: km"
+  no_colon | "units km"
+  unlike   | "Basel"
+}
+
+// One road, which goes from Ayr through Bath and then through each of these.
+fn road_through(names: [Name]) -> Atlas {
+  towns = ["Ayr", "Bath"] + Set.of(names).keys().map(name => name.written)
+  var text = "units: km\nAyr\n"
+  for row in 1..towns.size { text.add("{"- ".repeat(row - 1)}7 \"{towns[row]}\"\n") }
+  atlas_of([text])
+}
+
+// The road has nothing else to doubt, so these are all of the lines before the count.
+fn warnings_in_check(atlas: Atlas) -> Text {
+  text = check(atlas, notes_on(atlas)).text
+  lines = text.lines().filter(line => not line.is_empty())
+  lines[..lines.size - 1].map(line => "# {line}\n").join("")
+}
+
+test "merge and tour end with check's warnings, in its order" (names: List<Name>, shape: Shape) {
+  atlas = road_through(names)
+  (notes, shaped) = (notes_on(atlas), Style { ..style, shape })
+  warnings = warnings_in_check(atlas)
+  for report in [merged(atlas, notes, shaped), tour(atlas, notes, [0, 1], shaped)] {
+    expect report.text.ends_with("\n{warnings}") and not report.needs_attention
+    expect not report.text.trim_suffix(warnings).contains("different towns")
+  }
+}
+
+test "a triangle reads back, whatever names it warns of" (names: List<Name>, shape: Shape) {
+  atlas = road_through(names)
+  (notes, shaped) = (notes_on(atlas), Style { ..style, shape })
+  whole = merged(atlas, notes, shaped).text
+  reread = atlas_of([whole])
+  expect merged(reread, notes_on(reread), shaped).text == whole
+
+  toured = tour(atlas, notes, [0, 1], shaped).text
+  chart = charts.read("c", toured.split_text("\n\n").list()[1])
+  expect chart.towns == ["Ayr", "Bath"] and chart.entries.map(entry => entry.figure.tenths) == [70]
+}

@@ -35,3 +35,16 @@ awk '/T[0-9]+$/ {
     if ($column + 0 != (expected < 0 ? -expected : expected)) exit 1
   }
 } END { if (count != 1050) exit 1 }' out
+
+# A second spelling of every town is warned of by all three commands, in the same order.
+for chart in chart*; do sed 's/T/T./' "$chart" > "dotted-$chart"; done
+"$PROGRAM" check chart* dotted* > out || [ $? = 1 ]
+sed -e '$d' -e '/^$/d' -e 's/^/# /' out > warnings
+[ "$(wc -l < warnings)" -eq 2100 ]
+
+"$PROGRAM" tour trip chart* dotted* > out
+grep -qE '^Total +~2098 km  1 leg is estimated$' out
+tail -n 2100 out | cmp - warnings
+
+"$PROGRAM" merge chart* dotted* > out
+tail -n 2100 out | cmp - warnings
