@@ -5,6 +5,21 @@ import unicode
 
 // Returns each group of names that differ only in accents, spaces and punctuation.
 pub fn groups(names: [Text]) -> List<List<Text>> {
+  // No two spellings of a town go unnoticed.
+  claim every one in names {
+    every other in names {
+      if one != other and outline(one) == outline(other) {
+        any group in result { group.has(one) and group.has(other) }
+      }
+    }
+  }
+
+  // No town is warned of by itself, or with one that it doesn't look like.
+  claim every group in result {
+    group.size > 1
+      and every name in group { names.has(name) and outline(name) == outline(group[0]) }
+  }
+
   names.group_by(name => outline(name)).values().filter(group => group.size > 1)
 }
 

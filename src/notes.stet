@@ -179,6 +179,9 @@ fn too_short_note(atlas: Atlas, pair: Pair, count: Int, unit: Unit) -> Note {
 // A note for each group of names that may be one town. These aren't about an entry, so they're kept
 // out of `Notes`, and never mark a distance.
 pub fn spelling_notes(atlas: Atlas) -> List<Note> {
+  claim result.size == lookalikes.groups(atlas.names).size
+  claim every at, group in lookalikes.groups(atlas.names) { result[at] == spelling_note(group) }
+
   lookalikes.groups(atlas.names).map(group => spelling_note(group))
 }
 

@@ -34,6 +34,9 @@ pub fn check(atlas: Atlas, notes: Notes) -> Report {
 
 // A triangle of every town.
 pub fn merged(atlas: Atlas, notes: Notes, style: Style) -> Report {
+  claim result.text.ends_with(as_comments(spelling_notes(atlas)))
+  claim not result.needs_attention
+
   towns = List.filled_by(atlas.names.size, town => town)
   Report { text: chart_of(atlas, notes, towns, Distances.among(atlas.roads, towns), style) }
 }
@@ -42,6 +45,7 @@ pub fn merged(atlas: Atlas, notes: Notes, style: Style) -> Report {
 pub fn tour(atlas: Atlas, notes: Notes, stops: [Town], style: Style) -> Report {
   proved require tours.is_tour(stops)
   claim before rows_of(_, _, legs, _) { tours.are_legs(atlas.roads, stops, legs) }
+  claim result.text.ends_with(as_comments(spelling_notes(atlas)))
 
   towns = Set.of(stops).keys()
   distances = Distances.among(atlas.roads, towns)
@@ -173,6 +177,7 @@ fn chart_of(atlas: Atlas, notes: Notes, towns: [Town], distances: Distances, sty
   proved require distances.are_for(atlas.roads) and distances.cover(atlas.roads, towns)
   proved require towns.all_distinct(town => town)
   claim before cell_of(_, pair, distance, _, _) { is_right(atlas.roads, pair, distance) }
+  claim result.ends_with(as_comments(spelling_notes(atlas)))
 
   names = towns.map(town => atlas.names[town])
   var has_estimate = false, has_gap = false, cited = Set<Pair>()
