@@ -99,6 +99,14 @@ test "an extra figure that's mistyped isn't taken as part of a name" {
     .starts_with(`2: there's a figure inside "Ayr (10)"`)
 }
 
+// These are the limit of rule 7, which the README gives.
+test "a slip that can't be told from a good row is read as one" {
+  expect listing("units: km\nAyr\n5 Bath\n7 100 Mile House")
+    == ["Bath/Ayr 5 km", "Mile House/Ayr 7 km", "Mile House/Bath 100 km"]
+  expect listing("units: km\nAyr10 20 30\nBath -\nCork") == ["Ayr10/Bath 20 km", "Ayr10/Cork 30 km"]
+  expect listing("units: km\nAyr\n5 miles Bath") == ["miles Bath/Ayr 5 km"]
+}
+
 // The figure 105, with any of its keys missed for another, or with a stray key anywhere.
 fn mistypings() -> List<Text> {
   var all: List<Text> = ["−105", "１０５"]

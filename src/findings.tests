@@ -29,6 +29,12 @@ test "the third town may be in other charts, and the best one is cited" {
   expect findings.suspects[Pair.of(0, 1)].shortcut == Shortcut { via: 3, length: 1_000_000_000 }
 }
 
+test "the way through a third town uses only the figures that are in use" {
+  later = "units: km\nA 58 140\nB 58\nC"
+  expect findings_of([later]).suspects.keys() == [Pair.of(0, 2)]
+  expect findings_of(["units: km\nA 60 -\nB 60\nC", later]).suspects.is_empty()
+}
+
 test "a later chart's figure is flagged, though it isn't the one that's used" {
   findings = findings_of(["units: km\nA 50 90\nB 50\nC", "units: km\nA 900\nC"])
   expect findings.suspects[Pair.of(0, 2)].readings.map(reading => reading.chart) == ["c2"]

@@ -64,6 +64,23 @@ test "a merged chart reads back, and its estimates are still estimates" with sce
   })
 }
 
+test "a merged chart loses its marks when it's read back" with scenarios {
+  with_tool(() => {
+    write_file("merged", run_command("merge slip rival").stdout)
+    expect run_command("merge merged --margin 100%")
+      == CommandResult { stdout: "units: miles\nAyr\n10  Bath\n52  20  Cork\n" }
+  })
+}
+
+test "a figure above 99,999.9 is refused, even in a merged chart" with scenarios {
+  with_tool(() => {
+    write_file("far", "units: miles\nAyr\n62,138 Bath")
+    write_file("merged", run_command("merge far --units km").stdout)
+    result = run_command("merge merged")
+    expect result.exit_code == 2 and result.stderr.contains(`"100001.4" isn't a distance`)
+  })
+}
+
 test "check passes charts that agree" with scenarios {
   with_tool(() => {
     expect run_command("check north south")
@@ -378,6 +395,13 @@ test "a stop that no chart has is named" with scenarios {
   with_tool(() => {
     write_file("trip", "Ayr\nYork")
     expect run_command("tour trip north") == refused(`trip line 2: no chart has "York"`)
+  })
+}
+
+test "a tour that's refused prints no warning about spellings" with scenarios {
+  with_tool(() => {
+    expect run_command("tour - swiss german", input: "Zurich\nYork")
+      == refused(`- line 2: no chart has "York"`)
   })
 }
 
