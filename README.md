@@ -21,6 +21,10 @@ Write `-` for a missing entry. The columns needn't line up, and `#` begins a com
 around a name that has a number or a `#` in it, such as `"29 Palms"`. An itinerary has one town on
 each line.
 
+A row with a figure too many or too few is refused, unless it can't be told from a good row. So
+`7 100 Mile House` with a figure left out, `Ayr10 20 30` and `5 miles Bath` are read as rows for the
+towns "Mile House", "Ayr10" and "miles Bath".
+
 ## Trying it
 In the folder examples/:
 
@@ -65,6 +69,13 @@ In the folder examples/:
 
 An estimate or a total has the marks of the entries that it's made from.
 
+Names that differ only in accents, spaces or punctuation are different towns, and all three commands
+warn of them. `merge` and `tour` do so in their last lines, for every such name in the charts, even
+if it isn't a stop. There the warning changes no distance, mark or exit code:
+
+    # ? "Zürich" and "Zurich" are taken as different towns
+    #     If they're the same, spell them alike, so that the charts are joined there
+
 | Option | Default | What it chooses |
 |-|-|-|
 | `--tolerance 3mi` | 5% | How far two charts may differ, as a percentage or in `mi` or `km` |
@@ -97,6 +108,9 @@ These are proved, for any charts:
   distance.
 - A leg, a total and a triangle's cell have a `!` or a `?` just when an entry that they're made from
   has such a note.
+- Any two towns whose names look alike are put in a group, with none that doesn't look like them.
+  The reports of `merge` and `tour` end with the note for each group in the charts. Which names look
+  alike, and the lines that a note is written as, are only tested.
 
 The proofs stop at both ends, and these are only tested:
 - Reading: splitting text into lines, comments and words, reading a chart's units, telling a cell
@@ -106,13 +120,14 @@ The proofs stop at both ends, and these are only tested:
 - Reading the options, and handing them and the charts, in order, to the proved steps.
 - Writing: the digits of a length (though the function that rounds it is proved to give the nearest
   tenth), putting each cell and mark in its place beside the right names, the words and citations of
-  a note, which towns and notes are printed, the hint about spellings, and the exit codes.
+  a note, which towns and which notes on entries are printed, that `check` gives the same notes on
+  spellings, that a printed triangle reads back, and the exit codes.
 
 All that `check`, `merge` and `tour` print, but for its spacing and the order of its notes, is
 compared with a plain model on generated charts and options. Where two ways are equally short, the
 model accepts either. A cell too many or too few, and a lost space beside a cell, are tried at every
-place in charts of up to five towns. All three commands are run on 1,050 towns, and the memory that
-a triangle takes is tested on 400.
+place in charts of up to five towns. All three commands are run on 1,050 towns, and again with each
+of them spelled two ways. The memory that a triangle takes is tested on 400.
 
 It isn't proved that the program never stops with a panic. Some indexes and sums are checked as it
 runs, and so is the rule that an entry is above 0 and joins two different towns.
