@@ -17,9 +17,13 @@ None.
    quotes. `7 100 Mile House` with a figure left out is read as two figures and "Mile House", and
    `Ayr10 20 30` and `5 miles Bath` as rows for "Ayr10" and "miles Bath".
 8. An estimate or a total has the marks of all the entries that it's made from, and no others.
-9. If `check` would point out two spellings, then `merge` and `tour` on the same charts do too.
+9. If `check` would point out two spellings, then `merge`, `tour` and `plan` on the same charts do
+   too.
 10. A warning about spellings never changes a distance, and never stops a printed triangle from
     being read back.
+11. A plan has all of our stops and no others. A fixed stop never moves, and no stop moves past one.
+12. No allowed order is better than the one that we're given.
+13. A plan's legs, total, marks and notes are just those that `tour` gives for the same order.
 
 ## Other rules
 - A figure is from 0.1 to 99,999.9, with at most one decimal place. 1,204 is accepted, while 0, 12,5
@@ -31,10 +35,10 @@ None.
 - Names match whatever their case and the width of their spaces, and are printed as they were first
   spelled. Names that differ in accents, punctuation or a missing space are different towns.
 - Each group of such names gets a note of two lines, the same and in the same order from every
-  command. In `merge` and `tour` these notes are the very last lines, each with `# ` before it and
-  no blank line between them, and they change no mark or exit code.
-- `tour` gives every such group in the charts, even one that has none of its stops. If it refuses
-  the itinerary, it prints only the reason.
+  command. In `merge`, `tour` and `plan` these notes are the very last lines, each with `# ` before
+  it and no blank line between them, and they change no mark or exit code.
+- `tour` and `plan` give every such group in the charts, even one that has none of their stops. If
+  they refuse the itinerary, they print only the reason.
 - Where charts differ, the one that's named first wins.
 - Unless they're chosen, the tolerance is 5% and the margin is 20%.
 - A percentage is of the shorter distance. A difference of exactly the tolerance or margin passes.
@@ -47,6 +51,17 @@ None.
 - A total is rounded once, so it may differ slightly from the sum of the printed legs.
 - A tour returns home only if the itinerary says so. A town on two lines in a row is one stop, and
   a tour needs two. A stop that no chart has is refused. An itinerary of `-` is standard input.
+- A `*` books a stop if it's the first word of any of the stop's lines, outside quotes, and a name
+  follows. So `*Ayr`, `"* Ayr"` and a lone `*` are names. A quote ends a word as a space does, so
+  `*"29 Palms"` is booked.
+- `--longest` is a distance above 0, and every command refuses any other. A leg is over it by its
+  exact length, even if the two print alike. A leg of exactly the limit, or with no distance, isn't
+  over. `over 150 mi` ends the leg's row, after `; ` if it's an estimate, and never the Total row.
+- A plan compares exact lengths, and takes an estimate or an entry in doubt as `tour` gives it.
+- `plan` refuses more than 16 stops between two fixed ones even if they're already in the best
+  order, and names the first such two.
+- A plan begins with "The order as listed is already the best." or "Reordered. Total as listed: "
+  and that total's amount and marks, as in `~612 mi !?` or `unknown !`. Then comes a blank line.
 - A tour's triangle has each stop once, in order of first visit. Of the entries in doubt, it cites
   only those behind it.
 - A printed triangle can be read back as a chart. It loses its `!` and `?`, an estimate such as
