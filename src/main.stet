@@ -74,9 +74,9 @@ fn run(options: Options) -> Report {
   match options.command {
     :check(_) => reports.check(atlas, notes)
     :merge(_) => reports.merged(atlas, notes, style)
-    :tour(itinerary, _) => {
-      stops = load(itinerary.path(), itinerary.text(), text => tours.read_stops(atlas, text))
-      reports.tour(atlas, notes, stops, style)
+    :tour(file, _) => {
+      itinerary = load(file.path(), file.text(), text => tours.read_itinerary(atlas, text))
+      reports.tour(atlas, notes, itinerary.stops, style)
     }
   }
 }

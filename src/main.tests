@@ -391,6 +391,15 @@ test "a total is rounded once, so errors don't build up over the legs" with scen
   })
 }
 
+test "a tour ignores the * of a booked stop" with scenarios {
+  with_tool(() => {
+    expect run_command("tour - north", input: "* Ayr\nCork\n* Cork\nBath")
+      == run_command("tour - north", input: "Ayr\nCork\nBath")
+    expect run_command("tour - north", input: "Ayr\n* York")
+      == refused(`- line 2: no chart has "York"`)
+  })
+}
+
 test "a stop that no chart has is named" with scenarios {
   with_tool(() => {
     write_file("trip", "Ayr\nYork")

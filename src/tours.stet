@@ -10,22 +10,27 @@ pub spec fn is_tour(stops: [Town]) -> Bool {
   stops.size >= 2 and every at in 1..stops.size { stops[at - 1] != stops[at] }
 }
 
-// Reads a town from each line. One that's repeated at once, as for a second night, is one stop.
-pub fn read_stops(atlas: Atlas, text: Str) -> List<Town> {
-  claim if succeeds { is_tour(result) }
+// `booked` has places in the list of stops.
+pub data Itinerary { stops: List<Town>, booked: Set<Int> }
 
-  var stops = List<Town>()
+// Reads a town from each line. One that's repeated at once, as for a second night, is one stop.
+pub fn read_itinerary(atlas: Atlas, text: Str) -> Itinerary {
+  claim if succeeds { is_tour(result.stops) }
+
+  var stops = List<Town>(), booked = Set<Int>()
   for line in syntax.read_lines(text) {
-    name = syntax.join(line.words)
+    is_booked = line.words is [first, _, ..] and first.text == "*" and not first.is_quoted
+    name = syntax.join(if is_booked { line.words[1..] } else { line.words[..] })
     town = atlas.find(name) else fail Mistake { line: line.number, message: not_found(atlas, name) }
     if stops.last() != town { stops.push(town) }
+    if is_booked { booked.add(stops.size - 1) }
   }
 
   if stops.size < 2 {
     fail Mistake { line: none, message: "a tour needs at least two towns, one on each line" }
   }
 
-  stops
+  Itinerary { stops, booked }
 }
 
 fn not_found(atlas: Atlas, name: Str) -> Text {
