@@ -1,4 +1,4 @@
-// How much longer than another a distance may be before it's reported.
+// How long a distance may be before it's reported, beside another one or as a day's drive.
 import ./lengths { Figure, Length, Tenths, Unit }
 
 // A percentage is of the shorter distance.
@@ -42,5 +42,21 @@ pub Allowance is FromText {
     } else {
       :fixed(Figure { tenths, unit: try Unit.read(suffix) })
     }
+  }
+}
+
+// The most that's driven in a day without remark.
+pub data LegLimit { figure: Figure } where figure.tenths > 0
+
+pub LegLimit is Shown {
+  fn text(self) -> Text { "{@figure}" }
+}
+
+pub LegLimit is FromText {
+  misfit = "has to be a distance above 0, such as 150mi or 240km"
+
+  fn read(text: Str) -> LegLimit? {
+    :fixed(figure) = try Allowance.read(text) else return none
+    if figure.tenths == 0 { none } else { LegLimit { figure } }
   }
 }

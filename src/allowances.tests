@@ -14,3 +14,10 @@ test "a difference of exactly the allowance is allowed" {
   one_km = Allowance.fixed(Figure { tenths: 10, unit: :km })
   expect not one_km.is_exceeded(10_000_007, 7) and one_km.is_exceeded(10_000_008, 7)
 }
+
+test "a leg's limit is a distance above 0" {
+  expect LegLimit.read(each("0.1km", "0.1 kilometers"))?.figure == Figure { tenths: 1, unit: :km }
+  expect LegLimit.read(each("5%", "0%", "0", "0mi", "0.0km", "150", "-5mi", "")) is none
+}
+
+test "a leg's limit reads back" (limit: LegLimit) { expect LegLimit.read("{limit}") == limit }

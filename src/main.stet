@@ -3,7 +3,7 @@ import cli
 import io
 import printf
 import system
-import ./allowances { Allowance }
+import ./allowances { Allowance, LegLimit }
 import ./atlas { Atlas }
 import ./charts { Chart, Shape }
 import ./findings { Findings, Limits }
@@ -22,6 +22,7 @@ data Options {
   tolerance: Allowance = :percent(50),
   // how much longer an entry may be than going through a third town
   margin: Allowance = :percent(200),
+  longest: LegLimit?,  // the most to drive in a day, as in 150mi or 240km
   command: Command,
 }
 
@@ -37,6 +38,7 @@ Options is cli.Cli {
   shape as "--shape",
   tolerance as "--tolerance AMOUNT",
   margin as "--margin AMOUNT",
+  longest as "--longest DISTANCE",
   command as "COMMAND"
 }
 
@@ -76,7 +78,7 @@ fn run(options: Options) -> Report {
     :merge(_) => reports.merged(atlas, notes, style)
     :tour(file, _) => {
       itinerary = load(file.path(), file.text(), text => tours.read_itinerary(atlas, text))
-      reports.tour(atlas, notes, itinerary.stops, style)
+      reports.tour(atlas, notes, itinerary.stops, options.longest, style)
     }
   }
 }

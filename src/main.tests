@@ -11,6 +11,19 @@ const slip = "units: miles\nAyr\n10 Bath\n52 20 Cork\n"
 const swiss = "units: km\nGeneva\n280 Zürich\n250 85 Basel\n"
 const german = "units: km\nZurich\n205 Stuttgart\n315 230 Munich\n85 265 395 Basel\n"
 
+const scotland = """
+  units: miles
+  Edinburgh
+  47 Glasgow
+  44 62 Perth
+  127 147 86 Aberdeen
+  157 170 113 104 Inverness
+  132 108 103 - 65 Fort William
+  123 97 94 - 110 45 Oban
+
+  """
+const borders = "units: km\nGlasgow\n86 Edinburgh\n155 160 Carlisle\n"
+
 fn with_tool(scene: fn()) {
   files = [
     ("north", north),
@@ -20,6 +33,8 @@ fn with_tool(scene: fn()) {
     ("slip", slip),
     ("swiss", swiss),
     ("german", german),
+    ("scotland.txt", scotland),
+    ("borders.txt", borders),
   ]
   scenarios.run(main, autostart: false, files: files.map(x => (x.0, x.1.bytes)), scene)
 }
@@ -400,6 +415,57 @@ test "a tour ignores the * of a booked stop" with scenarios {
   })
 }
 
+test "a leg that's over the longest says so, in the units being printed" with scenarios {
+  with_tool(() => {
+    stdout = """
+      Glasgow to Edinburgh    75.6 km  ! over 70.8 km
+      Edinburgh to Perth      70.8 km
+      Perth to Aberdeen      138.4 km  over 70.8 km
+      Aberdeen to Oban      ~289.7 km  estimate, through Perth; over 70.8 km
+      Oban to Perth          151.3 km  over 70.8 km
+      Total                 ~725.8 km  ! 1 leg is estimated
+
+      units: km
+      Glasgow
+        75.6!  Edinburgh
+        99.8     70.8   Perth
+       236.6    204.4    138.4   Aberdeen
+       156.1    197.9    151.3   ~289.7   Oban
+      # ~ is an estimate, by the shortest chain of known entries.
+      # A marked distance rests on an entry that's in doubt:
+      # ! Edinburgh to Glasgow: the charts differ by more than 5%
+      #     47 mi (75.6 km) in scotland.txt line 3, which is used
+      #     86 km in borders.txt line 3
+
+      """
+    input = "Glasgow\n* Edinburgh\nPerth\nAberdeen\nOban\nPerth\n"
+    expect run_command("tour - scotland.txt borders.txt --longest 44mi --units km", input: input)
+      == CommandResult { exit_code: 1, stdout }
+  })
+}
+
+test "a leg is over by its exact length, and never if it has no distance" with scenarios {
+  with_tool(() => {
+    input = "Cork\nDover"  // 16.1 km is 10.004 miles.
+    expect run_command("tour - south --longest 16.1km", input: input)
+      == run_command("tour - south", input: input)
+    over = run_command("tour - south --longest 10mi", input: input)
+    expect over.exit_code == 1 and over.stdout.starts_with("Cork to Dover  16.1 km  over 16.1 km\n")
+    expect run_command("tour - north island --longest 0.1km", input: "Ayr\nUig")
+      == run_command("tour - north island", input: "Ayr\nUig")
+  })
+}
+
+test "the longest leg changes nothing in check or merge, and has to be a distance" with scenarios {
+  with_tool(() => {
+    command = each("check slip south", "merge slip south")
+    expect run_command("{command} --longest 1mi") == run_command(command)
+    result = run_command("{command} --longest {each("5%", "0mi", "0")}")
+    expect result.exit_code == 2 and result.stdout == ""
+    expect result.stderr.contains("has to be a distance above 0")
+  })
+}
+
 test "a stop that no chart has is named" with scenarios {
   with_tool(() => {
     write_file("trip", "Ayr\nYork")
@@ -529,6 +595,8 @@ test "all three commands print what the model does, on busy charts" with scenari
       " ? estimate",
       "!? estimate",
       "legs are estimated",
+      "; over ",
+      "  over ",
       "no distance, and the rest",
       "are taken as different towns",
     ] {

@@ -54,6 +54,14 @@ fn Limit.is_passed(self, longer: Int, shorter: Int) -> Bool {
   (longer - shorter - @fixed) * 1000 > shorter * @thousandths
 }
 
+// The longest leg that's liked. Some of these are exactly a figure, or a chain of two.
+pub table Longest | written: Str | length: Int {
+  ten_km          | "10km"       | 10_000_000_000
+  ten_miles       | "10mi"       | 16_093_440_000
+  twenty_km       | "20km"       | 20_000_000_000
+  twenty_miles    | "20mi"       | 32_186_880_000
+}
+
 pub type Shape = lower | upper
 pub type Towns = List<Town> where 1 <= it.size <= 8
 
@@ -103,6 +111,7 @@ pub data Case {
   shape: Shape?,
   tolerance: Limit?,
   margin: Limit?,
+  longest: Longest?,
   has_lookalikes: Bool,
 }
 
@@ -141,6 +150,7 @@ pub fn Case.busy(edit rng: random.Rng) -> Case {
     shape: one_or_none(edit rng, Shape.all),
     tolerance: one_or_none(edit rng, Limit.all),
     margin: one_or_none(edit rng, Limit.all),
+    longest: one_or_none(edit rng, Longest.all),
     has_lookalikes: rng.chance(0.5),
   }
 }
@@ -151,6 +161,7 @@ pub fn Case.arguments(self) -> Text {
   if @shape is some(shape) { text.add(" --shape {shape.name}") }
   if @tolerance is some(limit) { text.add(" --tolerance {limit.written.replace(" ", "")}") }
   if @margin is some(limit) { text.add(" --margin {limit.written.replace(" ", "")}") }
+  if @longest is some(longest) { text.add(" --longest {longest.written}") }
   text
 }
 
@@ -342,7 +353,7 @@ fn Case.way(self, from: Town, to: Town, legs: [Text]) -> Way? {
   shortest = try all.map(way => way.length).min()
   ties = all.filter(way => way.length == shortest)
   leg = legs.first_where(line => line.starts_with("{@label(from, to)} ")) else ""
-  ties.first_where(way => leg.ends_with(@explanation(way))) else ties[0]
+  ties.first_where(way => leg.cut(';').0.ends_with(@explanation(way))) else ties[0]
 }
 
 // All that `merge` and `tour` print from. Two towns that nothing joins have no way.
@@ -419,7 +430,7 @@ fn Answers.triangle(self, towns: [Town]) -> Printed {
 pub fn Answers.merge(self) -> Printed { @triangle(@case.towns()) }
 
 pub fn Answers.tour(self, stops: [Town]) -> Printed {
-  var lines = List<Text>(), driven = List<Way>()
+  var lines = List<Text>(), driven = List<Way>(), is_tiring = false
   for at in 1..stops.size {
     label = @case.label(stops[at - 1], stops[at])
     way = @ways.get((stops[at - 1], stops[at])) else {
@@ -427,7 +438,14 @@ pub fn Answers.tour(self, stops: [Town]) -> Printed {
       continue
     }
 
-    remark = if way.is_estimate() { @case.explanation(way) } else { "" }
+    var remarks = List<Text>()
+    if way.is_estimate() { remarks.push(@case.explanation(way)) }
+    if @case.longest is some(longest) and way.length > longest.length {
+      remarks.push("over {@case.amount(longest.length)}")
+      is_tiring = true
+    }
+
+    remark = remarks.join("; ")
     lines.push(spaced([label, "{tilde([way])}{@case.amount(way.length)}", @marks([way]), remark]))
     driven.push(way)
   }
@@ -444,5 +462,6 @@ pub fn Answers.tour(self, stops: [Town]) -> Printed {
 
   lines.push(spaced(["Total", if missing > 0 { "unknown" } else { sum }, @marks(driven), remark]))
   triangle = @triangle(distinct(stops))
-  Printed { exit_code: min(missing, 1), lines: lines + triangle.lines, notes: triangle.notes }
+  exit_code = if missing > 0 or is_tiring { 1 } else { 0 }
+  Printed { exit_code, lines: lines + triangle.lines, notes: triangle.notes }
 }

@@ -1,5 +1,6 @@
 // Words what each command prints.
 import unicode
+import ./allowances { LegLimit }
 import ./atlas { Atlas, Pair }
 import ./charts { Shape }
 import ./distances { Distance, Distances, is_right }
@@ -42,18 +43,19 @@ pub fn merged(atlas: Atlas, notes: Notes, style: Style) -> Report {
 }
 
 // The legs, their total, and a triangle of just the stops, in the order of their first visits.
-pub fn tour(atlas: Atlas, notes: Notes, stops: [Town], style: Style) -> Report {
+pub fn tour(atlas: Atlas, notes: Notes, stops: [Town], longest: LegLimit?, style: Style) -> Report {
   proved require tours.is_tour(stops)
-  claim before rows_of(_, _, legs, _) { tours.are_legs(atlas.roads, stops, legs) }
+  claim before rows_of(_, _, legs, _, _) { tours.are_legs(atlas.roads, stops, legs) }
   claim result.text.ends_with(as_comments(spelling_notes(atlas)))
 
   towns = Set.of(stops).keys()
   distances = Distances.among(atlas.roads, towns)
   legs = tours.legs(atlas.roads, stops, distances)
-  rows = rows_of(atlas, notes, legs, style.unit)
+  rows = rows_of(atlas, notes, legs, longest, style.unit)
   var text = unicode.format_table(rows.map(row => row.columns()), [:left, :right])
   text.add("\n{chart_of(atlas, notes, towns, distances, style)}")
-  Report { text, needs_attention: legs.any(leg => leg.distance is :unknown) }
+  needs_attention = legs.any(leg => leg.distance is :unknown or leg.excess(longest) > 0)
+  Report { text, needs_attention }
 }
 
 // A line of a tour's table.
@@ -75,15 +77,15 @@ spec fn is_total_marked(notes: Notes, legs: [Leg], marks: Str) -> Bool {
 }
 
 // A row for each leg, and then one for the total of them all.
-fn rows_of(atlas: Atlas, notes: Notes, legs: [Leg], unit: Unit) -> List<Row> {
+fn rows_of(atlas: Atlas, notes: Notes, legs: [Leg], longest: LegLimit?, unit: Unit) -> List<Row> {
   claim result.size == legs.size + 1
-  claim every at, leg in legs { result[at] == leg_row(atlas, notes, leg, unit) }
+  claim every at, leg in legs { result[at] == leg_row(atlas, notes, leg, longest, unit) }
   claim result[legs.size] == total_row(notes, legs, unit)
 
-  legs.map(leg => leg_row(atlas, notes, leg, unit)) + [total_row(notes, legs, unit)]
+  legs.map(leg => leg_row(atlas, notes, leg, longest, unit)) + [total_row(notes, legs, unit)]
 }
 
-fn leg_row(atlas: Atlas, notes: Notes, leg: Leg, unit: Unit) -> Row {
+fn leg_row(atlas: Atlas, notes: Notes, leg: Leg, longest: LegLimit?, unit: Unit) -> Row {
   claim is_marked(notes, leg.pair(), leg.distance, result.marks)
   claim if leg.distance is :unknown {
     result.amount == "-"
@@ -96,8 +98,18 @@ fn leg_row(atlas: Atlas, notes: Notes, leg: Leg, unit: Unit) -> Row {
     label: "{atlas.names[leg.from]} to {atlas.names[leg.to]}",
     amount: if leg.distance is :unknown { number } else { "{number} {unit.symbol}" },
     marks: notes.marks(notes.doubts_behind(leg.pair(), leg.distance)),
-    remark: explanation(atlas, leg),
+    remark: remark_on(atlas, leg, longest, unit),
   }
+}
+
+fn remark_on(atlas: Atlas, leg: Leg, longest: LegLimit?, unit: Unit) -> Text {
+  var remark = explanation(atlas, leg)
+  if longest is some(limit) and leg.excess(limit) > 0 {
+    if not remark.is_empty() { remark.add("; ") }
+    remark.add("over {unit.show(limit.figure.length())}")
+  }
+
+  remark
 }
 
 fn explanation(atlas: Atlas, leg: Leg) -> Text {

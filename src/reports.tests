@@ -54,7 +54,9 @@ test "a triangle's memory depends on its cells, however long its chains are" {
   stops = List.filled_by(town_count, town => town)
   triangle = tasks.isolated(limits, () => merged(atlas, notes, style).text)
   expect triangle.lines()[town_count].ends_with("T399")
-  expect tasks.isolated(limits, () => tour(atlas, notes, stops, style).text).ends_with(triangle)
+  expect tasks
+    .isolated(limits, () => tour(atlas, notes, stops, none, style).text)
+    .ends_with(triangle)
 }
 
 // Most of these look like another, and many have a sign that means something in a chart.
@@ -92,7 +94,7 @@ test "merge and tour end with check's warnings, in its order" (names: List<Name>
   atlas = road_through(names)
   (notes, shaped) = (notes_on(atlas), Style { ..style, shape })
   warnings = warnings_in_check(atlas)
-  for report in [merged(atlas, notes, shaped), tour(atlas, notes, [0, 1], shaped)] {
+  for report in [merged(atlas, notes, shaped), tour(atlas, notes, [0, 1], none, shaped)] {
     expect report.text.ends_with("\n{warnings}") and not report.needs_attention
     expect not report.text.trim_suffix(warnings).contains("different towns")
   }
@@ -105,7 +107,7 @@ test "a triangle reads back, whatever names it warns of" (names: List<Name>, sha
   reread = atlas_of([whole])
   expect merged(reread, notes_on(reread), shaped).text == whole
 
-  toured = tour(atlas, notes, [0, 1], shaped).text
+  toured = tour(atlas, notes, [0, 1], none, shaped).text
   chart = charts.read("c", toured.split_text("\n\n").list()[1])
   expect chart.towns == ["Ayr", "Bath"] and chart.entries.map(entry => entry.figure.tenths) == [70]
 }

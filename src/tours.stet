@@ -1,7 +1,9 @@
 // Reads an itinerary, and adds up its legs.
 import text_search
+import ./allowances { LegLimit }
 import ./atlas { Atlas, Pair }
 import ./distances { Distance, Distances }
+import ./lengths { Length }
 import ./roads { Roads, Town }
 import ./syntax { Mistake }
 
@@ -49,6 +51,12 @@ pub fn Leg.pair(self) -> Pair {
   claim result.first == min(@from, @to) and result.second == max(@from, @to)
 
   Pair.of(@from, @to)
+}
+
+// How far the leg goes beyond the limit. It's 0 if there's no limit, or the leg has no distance.
+pub fn Leg.excess(self, longest: LegLimit?) -> Length {
+  (some(length), some(limit)) = (@distance.length(), longest) else return 0
+  max(length - limit.figure.length(), 0)
 }
 
 // There's a leg from each stop to the next, with the right distance for those two.
