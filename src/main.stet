@@ -30,6 +30,7 @@ type Command =
   | check(charts: ChartFiles)                            // list likely copying errors
   | merge(charts: ChartFiles)                            // print one triangle of all the towns
   | tour(itinerary: cli.FileOrDash, charts: ChartFiles)  // total a trip, and chart its stops
+  | plan(itinerary: cli.FileOrDash, charts: ChartFiles)  // the same, in the best order
 
 type ChartFiles = List<cli.File> where it.size > 0
 
@@ -65,7 +66,7 @@ fn load_chart(file: cli.File) -> Chart {
 
 fn run(options: Options) -> Report {
   files = match options.command {
-    :check(named) | :merge(named) | :tour(_, named) => named
+    :check(named) | :merge(named) | :tour(_, named) | :plan(_, named) => named
   }
 
   all_charts = files.map(file => load_chart(file))
@@ -80,6 +81,9 @@ fn run(options: Options) -> Report {
       itinerary = load(file.path(), file.text(), text => tours.read_itinerary(atlas, text))
       reports.tour(atlas, notes, itinerary.stops, options.longest, style)
     }
+    :plan(file, _) => load(file.path(), file.text(), text => {
+      reports.plan(atlas, notes, tours.read_itinerary(atlas, text), options.longest, style)
+    })
   }
 }
 

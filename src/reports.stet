@@ -6,8 +6,9 @@ import ./charts { Shape }
 import ./distances { Distance, Distances, is_right }
 import ./lengths { Unit }
 import ./notes { Doubt, Note, Notes, are_marks, rests_on, spelling_notes }
+import ./plans
 import ./roads { Town }
-import ./tours { Leg }
+import ./tours { Itinerary, Leg }
 import ./triangle { Cell }
 
 pub data Style { unit: Unit, shape: Shape }
@@ -56,6 +57,30 @@ pub fn tour(atlas: Atlas, notes: Notes, stops: [Town], longest: LegLimit?, style
   text.add("\n{chart_of(atlas, notes, towns, distances, style)}")
   needs_attention = legs.any(leg => leg.distance is :unknown or leg.excess(longest) > 0)
   Report { text, needs_attention }
+}
+
+// A line that says whether the stops were reordered, and then the tour of their best order.
+pub fn plan(
+  atlas: Atlas,
+  notes: Notes,
+  itinerary: Itinerary,
+  longest: LegLimit?,
+  style: Style,
+) -> Report {
+  proved require tours.is_tour(itinerary.stops)
+
+  listed = itinerary.stops
+  distances = Distances.among(atlas.roads, Set.of(listed).keys())
+  stops = plans.best_order(atlas, itinerary, distances, longest).map(place => listed[place])
+  heading = if stops == listed {
+    "The order as listed is already the best."
+  } else {
+    total = total_row(notes, tours.legs(atlas.roads, listed, distances), style.unit)
+    "Reordered. Total as listed: {total.amount} {total.marks}".trim_end()
+  }
+
+  report = tour(atlas, notes, stops, longest, style)
+  Report { ..report, text: "{heading}\n\n{report.text}" }
 }
 
 // A line of a tour's table.
