@@ -1,7 +1,7 @@
 // These tests run the real main on a simulated machine.
 import random
 import server/scenarios { CommandResult, run_command, start_command, write_file }
-import ./model { Answers, Case, Printed, Town, Towns }
+import ./model { Answers, Case, Night, Nights, Printed, Town, Towns }
 
 const north = "units: miles\nAyr\n10 Bath\n25 20 Cork\n"
 const south = "units: km\nCork 16.1\nDover\n"
@@ -780,7 +780,7 @@ test "tour prints just what the model does" (case: Case, plan: Towns) with scena
   })
 }
 
-test "all three commands print what the model does, on busy charts" with scenarios {
+test "check, merge and tour print what the model does, on busy charts" with scenarios {
   set_time_limit(120s)
   with_tool(() => {
     var rng = random.new(1), seen = ""
@@ -814,5 +814,51 @@ test "all three commands print what the model does, on busy charts" with scenari
     ] {
       expect seen.count(sign) >= 5
     }
+  })
+}
+
+// Expects the model's first line and then, exactly, the tour of its best order. Returns the output.
+fn checked_plan(case: Case, nights: [Night]) -> Text {
+  lines = nights.map(night => {
+    "{if night.is_booked { "* " } else { "" }}{night.town.spelled(case.has_lookalikes)}"
+  })
+
+  result = run_on(case, "plan -", lines.join("\n"))
+  stops = model.stops_of(nights)
+  if stops.size < 2 {
+    expect result == refused("-: a tour needs at least two towns, one on each line")
+  } else {
+    answers = answers_for(case)
+    toured = run_tour(case, answers.best_order(stops))
+    expect result
+      == CommandResult { ..toured, stdout: "{answers.heading(stops)}\n\n{toured.stdout}" }
+  }
+
+  result.stdout
+}
+
+test "plan gives the tour of the model's best order" (case: Case, nights: Nights) with scenarios {
+  with_tool(() => {
+    _ = checked_plan(case, nights.filter(night => case.towns().has(night.town)))
+  })
+}
+
+test "plan gives the tour of the model's best order, on busy charts" with scenarios {
+  set_time_limit(120s)
+  with_tool(() => {
+    var rng = random.new(2), seen = ""
+    for _ in 0..200 {
+      case = Case.busy(edit rng)
+      var towns = rng.sample(case.towns(), case.towns().size)
+      for _ in 0..rng.below(3) { towns.insert(rng.below(towns.size + 1), towns[0]) }
+      seen.add(checked_plan(case, towns.map(town => Night { town, is_booked: rng.chance(0.1) })))
+    }
+
+    // The cases are only worth running if they keep reaching all of these.
+    for sign in ["already the best", "listed: ~", "listed: unknown", " !?\n\n", "  over "] {
+      expect seen.count(sign) >= 5
+    }
+
+    expect seen.count("Reordered") >= 50
   })
 }

@@ -465,3 +465,58 @@ pub fn Answers.tour(self, stops: [Town]) -> Printed {
   exit_code = if missing > 0 or is_tiring { 1 } else { 0 }
   Printed { exit_code, lines: lines + triangle.lines, notes: triangle.notes }
 }
+
+// A line of an itinerary.
+pub data Night { town: Town, is_booked: Bool }
+pub type Nights = List<Night> where it.size <= 9
+
+pub fn stops_of(nights: [Night]) -> List<Night> {
+  nights
+    .chunks_by(night => night.town)
+    .map(run => Night { town: run[0].town, is_booked: run.any(night => night.is_booked) })
+}
+
+fn is_fixed(stops: [Night], at: Int) -> Bool {
+  is_revisited = stops.count(stop => stop.town == stops[at].town) > 1
+  at == 0 or at == stops.size - 1 or stops[at].is_booked or is_revisited
+}
+
+// Every allowed order that begins with `start`. A stop that moves can't be, or pass, a fixed one.
+fn orders_after(stops: [Night], start: [Int]) -> List<List<Int>> {
+  at = start.size
+  if at == stops.size { return [copy start] }
+
+  var all = List<List<Int>>()
+  for next in 0..stops.size {
+    is_blocked = next != at and any over in min(at, next)..=max(at, next) { is_fixed(stops, over) }
+    if not is_blocked and not start.has(next) { all.extend(orders_after(stops, start + [next])) }
+  }
+
+  all
+}
+
+// The ways of those legs that have one.
+fn Answers.driven(self, towns: [Town]) -> List<Way> {
+  List.filled_by(towns.size - 1, at => (towns[at], towns[at + 1])).filter_map(leg => @ways.get(leg))
+}
+
+// The lower this is, the better the order.
+fn Answers.rank(self, stops: [Night], order: [Int]) -> (Int, Int, Int, List<Int>) {
+  driven = @driven(order.map(at => stops[at].town))
+  beyond = driven.sum(way => max(way.length - (@case.longest?.length else way.length), 0))
+  (stops.size - 1 - driven.size, beyond, driven.sum(way => way.length), copy order)
+}
+
+pub fn Answers.best_order(self, stops: [Night]) -> List<Town> {
+  orders_after(stops, []).map(order => @rank(stops, order)).sorted()[0].3.map(at => stops[at].town)
+}
+
+pub fn Answers.heading(self, stops: [Night]) -> Text {
+  listed = stops.map(stop => stop.town)
+  if @best_order(stops) == listed { return "The order as listed is already the best." }
+
+  driven = @driven(listed)
+  sum = "{tilde(driven)}{@case.amount(driven.sum(way => way.length))}"
+  total = if driven.size < listed.size - 1 { "unknown" } else { sum }
+  spaced(["Reordered. Total as listed:", total, @marks(driven)])
+}

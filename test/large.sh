@@ -48,3 +48,23 @@ tail -n 2100 out | cmp - warnings
 
 "$PROGRAM" merge chart* dotted* > out
 tail -n 2100 out | cmp - warnings
+
+# A plan of all 1,050 towns, with every 17th booked and the 16 between each two listed backwards.
+awk 'BEGIN {
+  for (start = 0; start < 1049; start += 17) {
+    print "* T" start
+    for (town = start + 16; town > start; town--) if (town < 1049) print "T" town
+  }
+  print "* T1049"
+  print "T0"
+}' > jumbled
+"$PROGRAM" plan jumbled chart* dotted* > planned
+[ "$(head -n 1 planned)" = 'Reordered. Total as listed: ~3948 km' ]
+"$PROGRAM" tour trip chart* dotted* > out
+tail -n +3 planned | cmp - out
+
+# The whole trip has no limit: this one has 100,000 stops, and none of them can move.
+awk 'BEGIN { for (stop = 0; stop < 100000; stop++) print "T" stop % 2 }' > shuttle
+"$PROGRAM" plan shuttle chart0 > out
+[ "$(head -n 1 out)" = 'The order as listed is already the best.' ]
+grep -qE '^Total +99999 km$' out
