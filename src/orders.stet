@@ -46,6 +46,13 @@ fn best_step(legs: [List<Cost>], least: [List<Cost>], left: Left, here: Int) -> 
   best
 }
 
+// We're never at a stop that's still left, and no step leads to 0, so those cells are skipped.
+fn least_from_each(legs: [List<Cost>], least: [List<Cost>], left: Left) -> List<Cost> {
+  List.filled_by(legs.size - 1, here => {
+    if here == 0 or has(left, here) { Cost {} } else { best_step(legs, least, left, here).cost }
+  })
+}
+
 // The best way from here, through all that's left, to the end. It includes both ends.
 fn route(legs: [List<Cost>], least: [List<Cost>], left: Left, here: Int) -> List<Int> {
   next = best_step(legs, least, left, here).next
@@ -59,9 +66,7 @@ pub fn best(legs: [List<Cost>]) -> List<Int> {
 
   everything = (u32(1) << (legs.size - 2)) - 1
   var least = List<List<Cost>>()
-  for left in 0..everything {
-    least.push(List.filled_by(legs.size - 1, here => best_step(legs, least, left, here).cost))
-  }
+  for left in 0..everything { least.push(least_from_each(legs, least, left)) }
 
   route(legs, least, everything, 0)
 }
