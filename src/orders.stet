@@ -76,6 +76,14 @@ pub spec fn is_order(order: [Int], count: Int) -> Bool {
   count >= 2 and has_each_once(order, count) and order[0] == 0 and order[count - 1] == count - 1
 }
 
+pub spec fn is_best(legs: [List<Cost>], order: [Int]) -> Bool {
+  is_order(order, legs.size) and every other: [Int] {
+    if is_order(other, legs.size) {
+      not is_better(other, score_of(legs, other), order, score_of(legs, order))
+    }
+  }
+}
+
 // The free stops that are left to visit, with a bit for each.
 type Left = u32
 type FreeStop = Int where 1 <= it <= max_free_stops
@@ -149,12 +157,7 @@ fn route(legs: [List<Cost>], least: [List<Cost>], left: Left, here: Int) -> List
 // Returns every place once. Of the cheapest orders, it's the one with the earliest places first.
 pub fn best(legs: [List<Cost>]) -> List<Int> {
   require 2 <= legs.size <= max_free_stops + 2
-  claim is_order(result, legs.size)
-  claim every other: [Int] {
-    if is_order(other, legs.size) {
-      not is_better(other, score_of(legs, other), result, score_of(legs, result))
-    }
-  }
+  claim is_best(legs, result)
 
   everything = (u32(1) << (legs.size - 2)) - 1
   var least = List<List<Cost>>()

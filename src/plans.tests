@@ -12,8 +12,8 @@ fn planned(atlas: Atlas, listed: Str, longest: LegLimit? = none) -> Text {
   lines =
     listed.words().map(word => if word.starts_with("*") { "* T{word[1..]}" } else { "T{word}" })
   itinerary = tours.read_itinerary(atlas, lines.join("\n"))
-  order = best_order(atlas, itinerary, Distances.among(atlas.roads, itinerary.stops), longest)
-  order.map(place => "{itinerary.stops[place]}").join(" ")
+  stops = best_stops(atlas, itinerary, Distances.among(atlas.roads, itinerary.stops), longest)
+  stops.map(town => "{town}").join(" ")
 }
 
 test "the first and the last stop stay where they are" {

@@ -71,7 +71,7 @@ pub fn plan(
 
   listed = itinerary.stops
   distances = Distances.among(atlas.roads, Set.of(listed).keys())
-  stops = plans.best_order(atlas, itinerary, distances, longest).map(place => listed[place])
+  stops = plans.best_stops(atlas, itinerary, distances, longest)
   heading = if stops == listed {
     "The order as listed is already the best."
   } else {
