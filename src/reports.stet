@@ -47,6 +47,10 @@ pub fn merged(atlas: Atlas, notes: Notes, style: Style) -> Report {
 pub fn tour(atlas: Atlas, notes: Notes, stops: [Town], longest: LegLimit?, style: Style) -> Report {
   proved require tours.is_tour(stops)
   claim before rows_of(_, _, legs, _, _) { tours.are_legs(atlas.roads, stops, legs) }
+  claim any rows_of(_, _, legs, _, _) returned _ {
+    result.needs_attention == legs.any(leg => leg.distance is :unknown or is_over(leg, longest))
+  }
+
   claim result.text.ends_with(as_comments(spelling_notes(atlas)))
 
   towns = Set.of(stops).keys()
@@ -68,6 +72,20 @@ pub fn plan(
   style: Style,
 ) -> Report {
   proved require tours.is_tour(itinerary.stops)
+  claim fails == plans.has_too_many_free(itinerary)
+  claim before tour(_, _, stops, _, _) { plans.is_plan(atlas.roads, itinerary, longest, stops) }
+  claim before tour(its_atlas, its_notes, _, its_longest, its_style) {
+    identical((its_atlas, its_notes, its_longest, its_style), (atlas, notes, longest, style))
+  }
+
+  claim if succeeds {
+    any tour returned report {
+      result.text.ends_with("\n\n" + report.text)
+        and result.needs_attention == report.needs_attention
+    }
+  }
+
+  claim if succeeds { result.text.ends_with(as_comments(spelling_notes(atlas))) }
 
   listed = itinerary.stops
   distances = Distances.among(atlas.roads, Set.of(listed).keys())
@@ -110,7 +128,19 @@ fn rows_of(atlas: Atlas, notes: Notes, legs: [Leg], longest: LegLimit?, unit: Un
   legs.map(leg => leg_row(atlas, notes, leg, longest, unit)) + [total_row(notes, legs, unit)]
 }
 
+spec fn is_over(leg: Leg, longest: LegLimit?) -> Bool {
+  leg.distance.length() is some(length)
+    and longest is some(limit)
+    and length > limit.figure.length()
+}
+
 fn leg_row(atlas: Atlas, notes: Notes, leg: Leg, longest: LegLimit?, unit: Unit) -> Row {
+  claim if longest is some(limit) and is_over(leg, limit) {
+    result.remark.ends_with("over " + unit.show(limit.figure.length()))
+  } else {
+    result.remark == explanation(atlas, leg)
+  }
+
   claim is_marked(notes, leg.pair(), leg.distance, result.marks)
   claim if leg.distance is :unknown {
     result.amount == "-"
