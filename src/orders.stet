@@ -123,7 +123,6 @@ fn least_from_each(legs: [List<Cost>], least: [List<Cost>], left: Left) -> List<
 
   var row = List.filled(legs.size - 1, Cost {})
   for here in 1..legs.size - 1 {
-    invariant row.size == legs.size - 1
     invariant every done in 1..here {
       has(left, done) or is_least(legs, left, done, row[done].score())
     }
@@ -143,12 +142,8 @@ fn route(legs: [List<Cost>], least: [List<Cost>], left: Left, here: Int) -> List
   claim is_best_route(legs, left, here, result)
 
   step = best_step(legs, least, left, here)
-  if step.next == legs.size - 1 {
-    proof last_step_is_best(legs, left, here)
-    return [here, step.next]
-  }
+  if step.next == legs.size - 1 { return [here, step.next] }
 
-  proof bits_without(left, step.next)
   rest = route(legs, least, without(left, step.next), step.next)
   proof best_step_begins_best_route(legs, least, left, here, step, rest)
   [here] + rest
@@ -161,11 +156,7 @@ pub fn best(legs: [List<Cost>]) -> List<Int> {
 
   everything = (u32(1) << (legs.size - 2)) - 1
   var least = List<List<Cost>>()
-  for left in 0..everything {
-    invariant least.size == left and is_filled(legs, least, left)
-
-    least.push(least_from_each(legs, least, left))
-  }
+  for left in 0..everything { least.push(least_from_each(legs, least, left)) }
 
   proof routes_are_orders(everything, legs.size)
   route(legs, least, everything, 0)

@@ -97,7 +97,6 @@ fn check_stretches(atlas: Atlas, itinerary: Itinerary, fixed: [Bool]) {
   stops = itinerary.stops
   var start = 0
   for end in 1..stops.size {
-    invariant 0 <= start < end and is_fixed(itinerary, start)
     invariant every at in start + 1..end { not is_fixed(itinerary, at) }
     invariant every first in 0..start + 1 {
       any at in first..first + 17 { is_fixed(itinerary, at) }
@@ -128,6 +127,8 @@ fn cost_between(
 
   if from == to { return Cost {} }  // No order has such a leg.
   leg = Leg { from, to, distance: distances.between(roads, from, to) }
+
+  // Shortest chains are all equally long, so it doesn't matter which of them a tour finds.
   prove every other: Distance {
     if is_right(roads, Pair.of(from, to), other) { other.length() == leg.distance.length() }
   }
@@ -153,9 +154,7 @@ fn costs_among(
       are_costs_from(roads, stops[done], stops, longest, costs[done])
     }
 
-    row = stops.map(to => cost_between(roads, from, to, distances, longest))
-    prove are_costs_from(roads, from, stops, longest, row)
-    costs.push(row)
+    costs.push(stops.map(to => cost_between(roads, from, to, distances, longest)))
   }
 
   costs
@@ -177,7 +176,6 @@ fn best_order(
   check_stretches(atlas, itinerary, fixed)
 
   var order: List<Int> = [0]
-  proof first_stop_is_best(atlas.roads, itinerary, longest)
   for end in 1..stops.size {
     invariant order.size <= end and every at in order.size..end { not is_fixed(itinerary, at) }
     invariant is_best_start(atlas.roads, itinerary, longest, order)
@@ -223,11 +221,8 @@ pub fn best_stops(
 
   order = best_order(atlas, itinerary, distances, longest)
   towns = order.map(place => itinerary.stops[place])
-  prove lists(order, itinerary.stops, towns)
   prove every at, town in itinerary.stops { towns.has(town) } by { prove order.has(at) }
-  prove every at in 1..towns.size { towns[at - 1] != towns[at] } by {
-    neighbors_differ(itinerary, order, at)
-  }
+  prove every at in 1..towns.size { towns[at - 1] != towns[at] }
 
   towns
 }

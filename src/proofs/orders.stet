@@ -90,19 +90,9 @@ spec fn is_best_step(
   is_best_among(legs, least, left, here, step, legs.size - 1)
 }
 
-proof fn bits_without(left: Left, stop: FreeStop) {
-  claim if has(left, stop) { without(left, stop) < left }
-  claim every other in 1..17 {
-    has(without(left, stop), other) == (has(left, other) and other != stop)
-  }
-}
-
 proof fn cell_is_least(legs: [List<Cost>], least: [List<Cost>], left: Left, next: FreeStop) {
   require is_filled(legs, least, left), next < legs.size - 1, has(left, next)
   claim is_least(legs, without(left, next), next, cell(least, without(left, next), next))
-
-  bits_without(left, next)
-  prove is_right_row(legs, without(left, next), least[without(left, next)])
 }
 
 // A route that begins with another step costs more, or the same if that step is to a later stop.
@@ -119,12 +109,7 @@ proof fn best_step_is_first(
   claim is_lower(step.cost.score(), score_of(legs, other))
     or (step.cost.score() == score_of(legs, other) and step.next <= other[1])
 
-  prove score_of(legs, other) == add(cell(legs, here, other[1]), score_of(legs, other[1..]))
-
-  if other.size > 2 {
-    cell_is_least(legs, least, left, other[1])
-    prove not is_lower(score_of(legs, other[1..]), cell(least, without(left, other[1]), other[1]))
-  }
+  if other.size > 2 { cell_is_least(legs, least, left, other[1]) }
 }
 
 // An `any` only covers lists that could be built, so a route needs some limit on its size.
@@ -133,7 +118,6 @@ proof fn route_is_short(order: [Int], left: Left, here: Int, end: Int) {
   claim order.size <= Int(left) + 2
 
   if order.size > 2 {
-    bits_without(left, order[1])
     route_is_short(order[1..], without(left, order[1]), order[1], end)
   }
 }
@@ -143,8 +127,6 @@ proof fn step_then_route(legs: [List<Cost>], left: Left, here: Int, next: FreeSt
   require is_route(rest, without(left, next), next, legs.size - 1)
   claim is_route([here] + rest, left, here, legs.size - 1)
   claim score_of(legs, [here] + rest) == add(cell(legs, here, next), score_of(legs, rest))
-
-  prove ([here] + rest)[1..] == rest
 }
 
 proof fn last_step_is_best(legs: [List<Cost>], left: Left, here: Int) {
@@ -152,10 +134,6 @@ proof fn last_step_is_best(legs: [List<Cost>], left: Left, here: Int) {
     every stop in 1..legs.size - 1 { not has(left, stop) }
   claim is_best_route(legs, left, here, [here, legs.size - 1])
   claim score_of(legs, [here, legs.size - 1]) == cell(legs, here, legs.size - 1)
-
-  prove every other: [Int] {
-    if is_route(other, left, here, legs.size - 1) { other == [here, legs.size - 1] }
-  }
 }
 
 proof fn best_step_is_least(
@@ -178,9 +156,7 @@ proof fn best_step_is_least(
 
   if step.next == end {
     last_step_is_best(legs, left, here)
-    prove is_route([here, end], left, here, end) and score_of(legs, [here, end]) == score
   } else {
-    cell_is_least(legs, least, left, step.next)
     after = without(left, step.next)
     prove every rest: [Int] {
       if is_route(rest, after, step.next, end)
@@ -190,9 +166,7 @@ proof fn best_step_is_least(
         }
       }
     } by {
-      step_then_route(legs, left, here, step.next, rest)
       route_is_short([here] + rest, left, here, end)
-      prove score_of(legs, [here] + rest) == score
     }
   }
 }
@@ -200,12 +174,6 @@ proof fn best_step_is_least(
 proof fn earlier_after_first(a: [Int], b: [Int]) {
   require a.size > 0, b.size > 0, is_earlier(a, b)
   claim a[0] < b[0] or (a[0] == b[0] and is_earlier(a[1..], b[1..]))
-
-  prove every at in 1..min(a.size, b.size) {
-    if a[at] < b[at] and every same in 0..at { a[same] == b[same] } { is_earlier(a[1..], b[1..]) }
-  } by {
-    prove a[1..][at - 1] < b[1..][at - 1]
-  }
 }
 
 proof fn best_step_begins_best_route(
@@ -224,7 +192,6 @@ proof fn best_step_begins_best_route(
   step_then_route(legs, left, here, step.next, rest)
   cell_is_least(legs, least, left, step.next)
   prove score_of(legs, rest) == cell(least, without(left, step.next), step.next)
-  prove score_of(legs, order) == step.cost.score()
   prove order[1..] == rest
 
   prove every other: [Int] {
@@ -235,11 +202,6 @@ proof fn best_step_begins_best_route(
     best_step_is_first(legs, least, left, here, step, other)
     if score_of(legs, other) == score_of(legs, order) and is_earlier(other, order) {
       earlier_after_first(other, order)
-      earlier_after_first(other[1..], rest)
-      earlier_after_first(other[1..][1..], rest[1..])
-      prove other[1] == step.next
-      prove is_route(other[1..], without(left, step.next), step.next, legs.size - 1)
-      prove score_of(legs, other[1..]) == score_of(legs, rest)
     }
   }
 }
@@ -266,9 +228,7 @@ proof fn route_visits(order: [Int], left: Left, here: Int, end: Int) {
   claim visits(order, left, here, end)
 
   if order.size > 2 {
-    bits_without(left, order[1])
     route_visits(order[1..], without(left, order[1]), order[1], end)
-    prove every at in 1..order.size { order[at] == order[1..][at - 1] }
   }
 }
 
@@ -277,8 +237,6 @@ proof fn visits_is_route(order: [Int], left: Left, here: Int, end: Int) {
   claim is_route(order, left, here, end)
 
   if order.size > 2 {
-    bits_without(left, order[1])
-    prove every at in 1..order.size { order[at] == order[1..][at - 1] }
     visits_is_route(order[1..], without(left, order[1]), order[1], end)
   }
 }
@@ -289,7 +247,6 @@ proof fn routes_are_orders(everything: Left, count: Int) {
     is_route(order, everything, 0, count - 1) == is_order(order, count)
   }
 
-  prove every stop in 1..17 { has(everything, stop) == (stop < count - 1) }
   prove every order: [Int] {
     if is_order(order, count) { is_route(order, everything, 0, count - 1) }
   } by {
@@ -300,7 +257,6 @@ proof fn routes_are_orders(everything: Left, count: Int) {
     if is_route(order, everything, 0, count - 1) { is_order(order, count) }
   } by {
     route_visits(order, everything, 0, count - 1)
-    prove order.all_distinct(place => place)
     prove every place in 0..count { order.has(place) }
     pigeonhole_in_range(order, place => place, 0, count)
     pigeonhole_in_range(range_list(0, count), place => order.find(place) else 0, 0, order.size)

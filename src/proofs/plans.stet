@@ -58,11 +58,6 @@ spec fn is_best_start(
   }
 }
 
-proof fn first_stop_is_best(roads: Roads, itinerary: Itinerary, longest: LegLimit?) {
-  require itinerary.stops.size > 0
-  claim is_best_start(roads, itinerary, longest, [0])
-}
-
 // The order from `start` on, with places counted from there.
 spec fn stretch_of(order: [Int], start: Int) -> [Int] {
   if 0 <= start < order.size { order[start..].map(place => place - start) } else { [] }
@@ -75,14 +70,9 @@ proof fn neighbors_differ(itinerary: Itinerary, order: [Int], at: Int) {
 
   (stops, a, b) = (itinerary.stops, order[at - 1], order[at])
   if stops[a] == stops[b] {
-    prove a != b
     split = max(a, b)
-    prove stops == stops[..split] + stops[split..]
     prove stops[..split][min(a, b)] == stops[a] and stops[split..][0] == stops[a]
     prove stops[..split].count_of(stops[a]) > 0 and stops[split..].count_of(stops[a]) > 0
-    prove is_fixed(itinerary, a) and is_fixed(itinerary, b)
-    prove order[a] == a and order[b] == b
-    prove a == at - 1 and b == at
   }
 }
 
@@ -92,15 +82,7 @@ proof fn start_splits(itinerary: Itinerary, order: [Int], start: Int) {
   claim orders.is_order(stretch_of(order, start), order.size - start)
 
   (head, tail) = (order[..start + 1], stretch_of(order, start))
-  prove order[start] == start and order[order.size - 1] == order.size - 1
-  prove every at in 0..order.size { (at < start) == (order[at] < start) }
-  prove every at in 0..order.size { (at > start) == (order[at] > start) }
-  prove every place in 0..start + 1 { head.has(place) } by { prove order.has(place) }
-  prove orders.has_each_once(head, head.size)
-  prove keeps_fixed(itinerary, head)
-  prove every at in start..order.size { tail[at - start] == order[at] - start }
   prove every place in 0..tail.size { tail.has(place) } by { prove order.has(start + place) }
-  prove tail.all_distinct(place => place)
 }
 
 proof fn start_joins(itinerary: Itinerary, head: [Int], tail: [Int], order: [Int]) {
@@ -112,26 +94,9 @@ proof fn start_joins(itinerary: Itinerary, head: [Int], tail: [Int], order: [Int
   claim order[..head.size] == head and stretch_of(order, head.size - 1) == tail
 
   start = head.size - 1
-  prove head[start] == start
-  prove every at in 0..head.size { order[at] == head[at] and order[at] <= start }
-  prove every at in start..order.size { order[at] == start + tail[at - start] }
-  prove every at in 0..tail.size { order[start + at] == start + tail[at] }
-  prove every at in head.size..order.size { start < order[at] < order.size }
-  prove order.all_distinct(place => place)
   prove every place in 0..order.size { order.has(place) } by {
     prove if place <= start { head.has(place) } else { tail.has(place - start) }
   }
-
-  prove every at in 0..order.size - 1 { order[at] < order.size - 1 }
-  prove keeps_fixed(itinerary, order)
-}
-
-proof fn score_splits(legs: [Leg], at: Int, longest: LegLimit?) {
-  require 0 <= at <= legs.size
-  claim score_of(legs, longest)
-    == orders.add(score_of(legs[..at], longest), score_of(legs[at..], longest))
-
-  prove legs == legs[..at] + legs[at..]
 }
 
 proof fn scores_agree(costs: [List<Cost>], order: [Int], legs: [Leg], longest: LegLimit?) {
@@ -144,8 +109,6 @@ proof fn scores_agree(costs: [List<Cost>], order: [Int], legs: [Leg], longest: L
 
   if legs.size > 0 {
     scores_agree(costs, order[1..], legs[1..], longest)
-    score_splits(legs, 1, longest)
-    prove legs[..1] == [legs[0]]
     prove score_of(legs[..1], longest) == leg_score(legs[0].distance, longest)
   }
 }
@@ -176,17 +139,11 @@ proof fn legs_split(
     orders.cell(costs, tail[at], tail[at + 1]) == leg_score(leg.distance, longest)
   } by {
     neighbors_differ(itinerary, order, start + at + 1)
-    prove leg == legs[start + at]
     prove leg.from == stops[order[start + at]] and leg.to == stops[order[start + at + 1]]
-    prove leg.from == stops[start..order.size][tail[at]]
-    prove leg.to == stops[start..order.size][tail[at + 1]]
-    prove are_costs_from(roads, leg.from, stops[start..order.size], longest, costs[tail[at]])
     prove is_cost(roads, leg.from, leg.to, longest, orders.cell(costs, tail[at], tail[at + 1]))
-    prove is_right(roads, Pair.of(leg.from, leg.to), leg.distance)
   }
 
   scores_agree(costs, tail, legs[start..], longest)
-  score_splits(legs, start, longest)
 }
 
 proof fn earlier_splits(a: [Int], b: [Int], start: Int) {
@@ -194,19 +151,6 @@ proof fn earlier_splits(a: [Int], b: [Int], start: Int) {
   claim if orders.is_earlier(a, b) {
     orders.is_earlier(a[..start + 1], b[..start + 1])
       or orders.is_earlier(stretch_of(a, start), stretch_of(b, start))
-  }
-
-  prove every at in 0..a.size {
-    if a[at] < b[at] and every same in 0..at { a[same] == b[same] } {
-      orders.is_earlier(a[..start + 1], b[..start + 1])
-        or orders.is_earlier(stretch_of(a, start), stretch_of(b, start))
-    }
-  } by {
-    if at <= start {
-      prove a[..start + 1][at] < b[..start + 1][at]
-    } else {
-      prove stretch_of(a, start)[at - start] < stretch_of(b, start)[at - start]
-    }
   }
 }
 
