@@ -1,13 +1,15 @@
 # mileage
 
 Reads the triangular distance charts of road atlases and merges them, in miles or kilometers. It
-catches likely copying errors, totals a tour, and prints a fresh triangle of just your stops.
+catches likely copying errors, totals a tour or plans its order, and prints a fresh triangle of just
+your stops.
 
 Build it with `stet build`, which writes tmp/main, and copy that onto your PATH as `mileage`.
 
     mileage check CHART...             list likely copying errors
     mileage merge CHART...             print one triangle of all the towns
     mileage tour ITINERARY CHART...    total a trip, and print a triangle of its stops
+    mileage plan ITINERARY CHART...    put the stops in the best order, and print that tour
 
 ## Copying a chart
 Put each chart in its own text file. Give its units, and then a row for each town, as either triangle:
@@ -69,9 +71,9 @@ In the folder examples/:
 
 An estimate or a total has the marks of the entries that it's made from.
 
-Names that differ only in accents, spaces or punctuation are different towns, and all three commands
-warn of them. `merge` and `tour` do so in their last lines, for every such name in the charts, even
-if it isn't a stop. There the warning changes no distance, mark or exit code:
+Names that differ only in accents, spaces or punctuation are different towns, and every command
+warns of them. `merge`, `tour` and `plan` do so in their last lines, for every such name in the
+charts, even if it isn't a stop. There the warning changes no distance, mark or exit code:
 
     # ? "Zürich" and "Zurich" are taken as different towns
     #     If they're the same, spell them alike, so that the charts are joined there
@@ -80,12 +82,54 @@ if it isn't a stop. There the warning changes no distance, mark or exit code:
 |-|-|-|
 | `--tolerance 3mi` | 5% | How far two charts may differ, as a percentage or in `mi` or `km` |
 | `--margin 50%` | 20% | How much longer an entry may be than going through a third town, likewise |
+| `--longest 150mi` | none | The most to drive in a day, in `mi` or `km`. A longer leg of a tour or a plan says `over 150 mi` |
 | `--units km` | the first chart's | Whether to print `miles` or `km` |
 | `--shape upper` | `lower` | Which triangle to print |
 
-It exits with 1 if `check` finds something or a tour has a leg with no distance, with 2 if an option
-or a file can't be read, and with 3 if the output can't be written. If a pipe's reader stops early, as
-`head` does, it exits quietly with 141.
+It exits with 1 if `check` finds something, or if a tour or a plan has a leg that has no distance or
+is over `--longest`. It exits with 2 if an option or a file can't be read or a plan has too many
+stops in a row, and with 3 if the output can't be written. If a pipe's reader stops early, as `head`
+does, it exits quietly with 141.
+
+## Planning the order
+`plan` takes the same files and options as `tour`. Put a `*` and a space before a stop that's
+booked, on any of its lines. `tour` ignores it, and a `*` in quotes is part of a name.
+
+    $ cat ideas.txt
+    Edinburgh
+    Inverness
+    Glasgow
+    Fort William
+    * Aberdeen  # booked
+    Perth
+    Edinburgh
+
+    $ mileage plan ideas.txt scotland.txt --longest 105mi
+    Reordered. Total as listed: ~733 mi
+
+    Edinburgh to Glasgow        47 mi
+    Glasgow to Fort William    108 mi  over 105 mi
+    Fort William to Inverness   65 mi
+    Inverness to Aberdeen      104 mi
+    Aberdeen to Perth           87 mi
+    Perth to Edinburgh          44 mi
+    Total                      455 mi
+
+The triangle and its notes follow, just as `tour` prints them for that order.
+
+These stops are fixed: the first, the last, each booked one, and every stop at a town where you stop
+more than once. A town on two lines in a row is one stop. The others may be reordered, but never
+past a fixed stop, so you reach each booking on the same day.
+
+**At most 16 stops can lie between one fixed stop and the next.** If there are more, split them with
+a `*`. The whole trip has no limit.
+
+Each leg has the exact distance that `tour` gives it, even if that's an estimate or in doubt. Of the
+allowed orders, the best has:
+1. the fewest legs with no distance;
+2. then the least distance beyond `--longest`, added up over its legs;
+3. then the shortest sum of the legs that have a distance;
+4. then, at the first place where two orders differ, the stop that you listed earlier.
 
 ## What's proved, and what's tested
 These are proved, for any charts:
@@ -109,25 +153,34 @@ These are proved, for any charts:
 - A leg, a total and a triangle's cell have a `!` or a `?` just when an entry that they're made from
   has such a note.
 - Any two towns whose names look alike are put in a group, with none that doesn't look like them.
-  The reports of `merge` and `tour` end with the note for each group in the charts. Which names look
-  alike, and the lines that a note is written as, are only tested.
+  The reports of `merge`, `tour` and `plan` end with the note for each group in the charts. Which
+  names look alike, and the lines that a note is written as, are only tested.
+- A leg's remark ends with `over` and the limit if its exact length is above `--longest`, and has
+  nothing added otherwise.
+- Once an itinerary is read into stops and bookings, its plan has each of those stops once and no
+  others. A fixed stop never moves, and no stop moves past one. No allowed order is better, by the
+  four rules above. It's refused just when more than 16 stops in a row aren't fixed.
+- A plan's report ends with the whole of `tour`'s for that order, with the same charts and options.
 
 The proofs stop at both ends, and these are only tested:
 - Reading: splitting text into lines, comments and words, reading a chart's units, telling a cell
   from a name, which signs are gaps, reading a figure's digits, accepting every good chart, and
-  finding an itinerary's stops. Which spellings are the same town is left to Unicode's rules for
-  case.
+  finding an itinerary's stops and which are booked. Which spellings are the same town is left to
+  Unicode's rules for case.
 - Reading the options, and handing them and the charts, in order, to the proved steps.
 - Writing: the digits of a length (though the function that rounds it is proved to give the nearest
   tenth), putting each cell and mark in its place beside the right names, the words and citations of
   a note, which towns and which notes on entries are printed, that `check` gives the same notes on
-  spellings, that a printed triangle reads back, and the exit codes.
+  spellings, that a printed triangle reads back, a plan's first line with its total as listed, and
+  the exit codes.
 
 All that `check`, `merge` and `tour` print, but for its spacing and the order of its notes, is
 compared with a plain model on generated charts and options. Where two ways are equally short, the
-model accepts either. A cell too many or too few, and a lost space beside a cell, are tried at every
-place in charts of up to five towns. All three commands are run on 1,050 towns, and again with each
-of them spelled two ways. The memory that a triangle takes is tested on 400.
+model accepts either. For `plan`, the model tries every allowed order. A cell too many or too few,
+and a lost space beside a cell, are tried at every place in charts of up to five towns. `check`,
+`merge` and `tour` are run on 1,050 towns, and again with each of them spelled two ways. `plan` is
+run on the second of those, with 16 stops between bookings, and on a trip of 100,000 stops. The
+memory that a triangle takes is tested on 400 towns.
 
 It isn't proved that the program never stops with a panic. Some indexes and sums are checked as it
 runs, and so is the rule that an entry is above 0 and joins two different towns.

@@ -30,7 +30,7 @@ type Command =
   | check(charts: ChartFiles)                            // list likely copying errors
   | merge(charts: ChartFiles)                            // print one triangle of all the towns
   | tour(itinerary: cli.FileOrDash, charts: ChartFiles)  // total a trip, and chart its stops
-  | plan(itinerary: cli.FileOrDash, charts: ChartFiles)  // the same, in the best order
+  | plan(itinerary: cli.FileOrDash, charts: ChartFiles)  // tour the stops in their best order
 
 type ChartFiles = List<cli.File> where it.size > 0
 

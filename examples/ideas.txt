@@ -1,0 +1,7 @@
+Edinburgh
+Inverness
+Glasgow
+Fort William
+* Aberdeen  # booked
+Perth
+Edinburgh
