@@ -1,7 +1,9 @@
 # Notes
 
 ## Open questions about the spec
-None.
+- Should `--brief` also leave off the notes on charts that disagree, and on two spellings? Its
+  ticket asks for no `#` lines after the triangle, but rules 4 and 9 (and SPEC.md's "both cited")
+  need those two kinds, and the ticket doesn't set them aside. So for now they stay.
 
 ## Rules that must always hold
 1. A distance is the same in both directions.
@@ -24,6 +26,8 @@ None.
 11. A plan has all of our stops and no others. A fixed stop never moves, and no stop moves past one.
 12. No allowed order is better than the one that we're given.
 13. A plan's legs, total, marks and notes are just those that `tour` gives for the same order.
+14. `--brief` never changes a distance, a mark, the order of our stops or the exit code.
+15. A brief triangle reads back as the same chart as the full one does.
 
 ## Other rules
 - A figure is from 0.1 to 99,999.9, with at most one decimal place. 1,204 is accepted, while 0, 12,5
@@ -64,6 +68,9 @@ None.
   and that total's amount and marks, as in `~612 mi !?` or `unknown !`. Then comes a blank line.
 - A tour's triangle has each stop once, in order of first visit. Of the entries in doubt, it cites
   only those behind it.
+- With `--brief`, the only lines after the triangle are the `!` notes that it would have anyway, and
+  then the notes on spellings. They have no heading. An entry that's marked `!?` keeps just its `!`
+  note, and the `?` mark alone is the flag that rule 5 asks for.
 - A printed triangle can be read back as a chart. It loses its `!` and `?`, an estimate such as
   `~47` is a gap, even if it was typed, and converted figures stay rounded, so keep the original
   charts.
