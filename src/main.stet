@@ -23,6 +23,7 @@ data Options {
   // how much longer an entry may be than going through a third town
   margin: Allowance = :percent(200),
   longest: LegLimit?,  // the most to drive in a day, as in 150mi or 240km
+  brief: Bool,  // leave off the notes under the triangle, except on disagreements and spellings
   command: Command,
 }
 
@@ -40,6 +41,7 @@ Options is cli.Cli {
   tolerance as "--tolerance AMOUNT",
   margin as "--margin AMOUNT",
   longest as "--longest DISTANCE",
+  brief as "--brief",
   command as "COMMAND"
 }
 
@@ -71,7 +73,8 @@ fn run(options: Options) -> Report {
 
   all_charts = files.map(file => load_chart(file))
   atlas = Atlas.of(all_charts)
-  style = Style { unit: options.units else all_charts[0].unit, shape: options.shape }
+  unit = options.units else all_charts[0].unit
+  style = Style { unit, shape: options.shape, is_brief: options.brief }
   findings = Findings.of(atlas, Limits { tolerance: options.tolerance, margin: options.margin })
   notes = Notes.of(atlas, findings, style.unit)
   match options.command {

@@ -11,7 +11,10 @@ import ./roads { Town }
 import ./tours { Itinerary, Leg }
 import ./triangle { Cell }
 
-pub data Style { unit: Unit, shape: Shape }
+pub data Style { unit: Unit, shape: Shape, is_brief: Bool = false }
+
+// A ? flags an entry by itself. A ! doesn't give the other chart's figure, so its note stays.
+fn Style.shows(self, note: Note) -> Bool { not @is_brief or note.doubt == :disputed }
 
 pub data Report { text: Text, needs_attention: Bool = false }
 
@@ -259,23 +262,28 @@ fn chart_of(atlas: Atlas, notes: Notes, towns: [Town], distances: Distances, sty
     cell_of(notes, Pair.of(towns[row], towns[column]), distance, style.unit, edit cited)
   })
 
-  if has_estimate {
-    text.add("# ~ is an estimate, by the shortest chain of known entries.\n")
-  }
+  if not style.is_brief {
+    if has_estimate {
+      text.add("# ~ is an estimate, by the shortest chain of known entries.\n")
+    }
 
-  if has_gap {
-    text.add("# - means that no chain of known entries joins the two towns.\n")
-  }
+    if has_gap {
+      text.add("# - means that no chain of known entries joins the two towns.\n")
+    }
 
-  if not cited.is_empty() {
-    text.add("# A marked distance rests on an entry that's in doubt:\n")
+    if not cited.is_empty() {
+      text.add("# A marked distance rests on an entry that's in doubt:\n")
+    }
   }
 
   for pair, pair_notes in notes.by_pair {
-    if cited.has(pair) { text.add(as_comments(pair_notes)) }
+    if cited.has(pair) {
+      text.add(as_comments(pair_notes.filter(note => style.shows(note))))
+    }
   }
 
   // These cover the whole atlas, since a town that's split in two can lengthen any chain.
+  // No mark warns of that, so even a brief printout has them.
   text.add(as_comments(spelling_notes(atlas)))
   text
 }
