@@ -1006,6 +1006,53 @@ test "check, merge and tour print what the model does, on busy charts" with scen
   })
 }
 
+// Returns the chart that's read from a printout's triangle and whatever follows it.
+fn read_back(stdout: Str) -> Chart {
+  triangle = stdout.split_text("\n\n").last() else panic("a split has at least one part")
+  charts.read("saved", triangle)
+}
+
+// Expects a brief printout to differ only after the triangle's last row. Returns it.
+fn checked_brief(case: Case, command: Str, input: Str = "") -> CommandResult {
+  full = run_on(Case { ..case, is_brief: false }, command, input)
+  brief = run_on(Case { ..case, is_brief: true }, command, input)
+  expect (brief.exit_code, brief.stderr) == (full.exit_code, full.stderr)
+
+  // None of the model's names begins with #.
+  above_notes = full.stdout.cut_text("\n#").0.trim_suffix("\n")
+  rest = brief.stdout.strip_prefix("{above_notes}\n") else panic("the rows differ: {brief.stdout}")
+  expect rest.lines().all(line => line.starts_with("# ") and full.stdout.lines().has(line))
+  expect read_back(brief.stdout) == read_back(full.stdout)
+  brief
+}
+
+test "--brief changes only the notes, and keeps the model's, on busy charts" with scenarios {
+  set_time_limit(120s)
+  with_tool(() => {
+    var rng = random.new(3), seen = "", bare = 0
+    for _ in 0..100 {
+      case = Case { ..Case.busy(edit rng), is_brief: true }
+      answers = answers_for(case)
+      expect run_on(case, "check") == run_on(Case { ..case, is_brief: false }, "check")
+      merged = checked_brief(case, "merge")
+      expect printed(merged) == answers.merge()
+
+      stops = rng.sample(case.towns(), rng.between(2, case.towns().size))
+      input = stops.map(town => town.spelled(case.has_lookalikes)).join("\n")
+      expect printed(checked_brief(case, "tour -", input)) == answers.tour(stops)
+      seen.add(merged.stdout + checked_brief(case, "plan -", input).stdout)
+      if not merged.stdout.contains("#") { bare += 1 }
+    }
+
+    // The cases are only worth running if they keep reaching all of these.
+    for sign in ["the charts differ", "different towns", "!?", "~", " - ", "Reordered", "over "] {
+      expect seen.count(sign) >= 5
+    }
+
+    expect bare >= 5
+  })
+}
+
 // Expects the model's first line and then, exactly, the tour of its best order. Returns the output.
 fn checked_plan(case: Case, nights: [Night]) -> Text {
   lines = nights.map(night => {

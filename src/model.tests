@@ -113,6 +113,7 @@ pub data Case {
   margin: Limit?,
   longest: Longest?,
   has_lookalikes: Bool,
+  is_brief: Bool,
 }
 
 fn one_of<T: Copy>(edit rng: random.Rng, items: [T]) -> T {
@@ -152,6 +153,7 @@ pub fn Case.busy(edit rng: random.Rng) -> Case {
     margin: one_or_none(edit rng, Limit.all),
     longest: one_or_none(edit rng, Longest.all),
     has_lookalikes: rng.chance(0.5),
+    is_brief: false,
   }
 }
 
@@ -162,6 +164,7 @@ pub fn Case.arguments(self) -> Text {
   if @tolerance is some(limit) { text.add(" --tolerance {limit.written.replace(" ", "")}") }
   if @margin is some(limit) { text.add(" --margin {limit.written.replace(" ", "")}") }
   if @longest is some(longest) { text.add(" --longest {longest.written}") }
+  if @is_brief { text.add(" --brief") }
   text
 }
 
@@ -408,6 +411,14 @@ fn Answers.triangle(self, towns: [Town]) -> Printed {
   }
 
   cited = @notes_behind(shown)
+
+  // A brief printout has only the notes that rules 4 and 9 in NOTES.md call for.
+  if @case.is_brief {
+    disputes = cited.filter(note => @case.dispute(note.from, note.to) == note)
+    notes = (disputes.map(note => note.lines) + @case.warnings()).sorted()
+    return Printed { exit_code: 0, lines, notes }
+  }
+
   if tilde(shown) == "~" {
     lines.push("# ~ is an estimate, by the shortest chain of known entries.")
   }

@@ -36,6 +36,9 @@ awk '/T[0-9]+$/ {
   }
 } END { if (count != 1050) exit 1 }' out
 
+"$PROGRAM" merge --brief chart* > brief
+head -n 1051 out | cmp - brief
+
 # A second spelling of every town is warned of by all three commands, in the same order.
 for chart in chart*; do sed 's/T/T./' "$chart" > "dotted-$chart"; done
 "$PROGRAM" check chart* dotted* > out || [ $? = 1 ]
@@ -62,6 +65,10 @@ awk 'BEGIN {
 [ "$(head -n 1 planned)" = 'Reordered. Total as listed: ~3948 km' ]
 "$PROGRAM" tour trip chart* dotted* > out
 tail -n +3 planned | cmp - out
+
+# A brief tour loses the line about ~, and keeps all the warnings.
+"$PROGRAM" tour --brief trip chart* dotted* > brief
+grep -v '^# ~ ' out | cmp - brief
 
 # The whole trip has no limit: this one has 100,000 stops, and none of them can move.
 awk 'BEGIN { for (stop = 0; stop < 100000; stop++) print "T" stop % 2 }' > shuttle
