@@ -85,6 +85,12 @@ charts, even if it isn't a stop. There the warning changes no distance, mark or 
 | `--longest 150mi` | none | The most to drive in a day, in `mi` or `km`. A longer leg of a tour or a plan says `over 150 mi` |
 | `--units km` | the first chart's | Whether to print `miles` or `km` |
 | `--shape upper` | `lower` | Which triangle to print |
+| `--brief` | off | Whether to leave off the notes under the triangle. It takes no value |
+
+With `--brief`, the printout of `merge`, `tour` or `plan` ends at the triangle's last row, with two
+exceptions: **charts that disagree are still cited, and two spellings are still warned of.** To be
+rid of those notes, mend the charts, or allow the difference with `--tolerance`. All else stays the
+same, including the marks and the exit code. `check` accepts `--brief` and ignores it.
 
 It exits with 1 if `check` finds something, or if a tour or a plan has a leg that has no distance or
 is over `--longest`. It exits with 2 if an option or a file can't be read or a plan has too many
@@ -132,7 +138,7 @@ allowed orders, the best has:
 4. then, at the first place where two orders differ, the stop that you listed earlier.
 
 ## What's proved, and what's tested
-These are proved, for any charts:
+These are proved, for any charts, with or without `--brief`:
 - Once its lines are split into names and cells, a chart is accepted only if its rows make a whole
   lower or upper triangle. Each figure is entered for the row and the column where it stands, and
   none is lost or made up. Outside quotes, a word with a digit never joins a longer name.
@@ -173,6 +179,8 @@ The proofs stop at both ends, and these are only tested:
   a note, which towns and which notes on entries are printed, that `check` gives the same notes on
   spellings, that a printed triangle reads back, a plan's first line with its total as listed, and
   the exit codes.
+- That `--brief` changes nothing but the notes, that it keeps those on charts that disagree, and
+  that a brief triangle reads back as the same chart as the full one.
 
 All that `check`, `merge` and `tour` print, but for its spacing and the order of its notes, is
 compared with a plain model on generated charts and options. Where two ways are equally short, the
