@@ -138,47 +138,48 @@ allowed orders, the best has:
 4. then, at the first place where two orders differ, the stop that you listed earlier.
 
 ## What's proved, and what's tested
-These are proved, for any charts, with or without `--brief`:
-- Once its lines are split into names and cells, a chart is accepted only if its rows make a whole
-  lower or upper triangle. Each figure is entered for the row and the column where it stands, and
-  none is lost or made up. Outside quotes, a word with a digit never joins a longer name.
+These are proved, for any charts, with or without `--brief`. The proofs begin after the text is
+split into words, and end before the answers are laid out on the page.
+- A chart is accepted only if its rows make a whole lower or upper triangle. Each figure is entered
+  for the row and the column where it stands, and none is lost or made up. An estimate such as `~47`
+  isn't a figure: it's read as a gap, even if you typed it.
+- Outside quotes, a word with a digit never joins a longer name.
 - Merging keeps every figure of every chart, with its source, under its own two towns and in the
   order of the charts. The first is used exactly, and never an average.
 - A distance is the same in both directions. A mile is exactly 1.609344 km.
-- A known entry is never replaced. A missing one gets a real chain of known entries, than which none
-  is shorter, and stays unknown only if there's no chain. An estimate's number is written with a
-  `~`.
-- Two towns are found to be in dispute just when two of their figures differ beyond the tolerance.
-- A figure is found to be too long just when some third town beats it by more than the margin, going
-  by the figures that are in use, and the shortcut that's found is a shortest one. An entry "may be
-  too short" just when two or more of those shortcuts use it. An entry has a `!` or a `?` note just
-  when one of these was found about it.
-- A tour has a leg from each stop to the next, with the right distance for those two. Its total is
-  their exact sum, has a `~` just when a leg is estimated, and is "unknown" if a leg has no
-  distance.
+- A known entry is never replaced. A missing one gets a shortest chain of known entries, and stays
+  unknown only if there's no chain. An estimate's number is written with a `~`.
+- An entry is in doubt with a `!` just when two of its figures differ beyond the tolerance.
+- An entry is in doubt with a `?` just when it's too long or may be too short. It's too long if a
+  third town beats any of its figures by more than the margin, going by the figures that are in use.
+  It may be too short if it's part of the best shortcut for two or more entries that are too long.
 - A leg, a total and a triangle's cell have a `!` or a `?` just when an entry that they're made from
-  has such a note.
-- Any two towns whose names look alike are put in a group, with none that doesn't look like them.
-  The reports of `merge`, `tour` and `plan` end with the note for each group in the charts. Which
-  names look alike, and the lines that a note is written as, are only tested.
-- A leg's remark ends with `over` and the limit if its exact length is above `--longest`, and has
-  nothing added otherwise.
-- Once an itinerary is read into stops and bookings, its plan has each of those stops once and no
-  others. A fixed stop never moves, and no stop moves past one. No allowed order is better, by the
-  four rules above. It's refused just when more than 16 stops in a row aren't fixed.
-- A plan's report ends with the whole of `tour`'s for that order, with the same charts and options.
+  is in doubt in that way. Marks in a chart that you read back don't count.
+- A tour has a leg from each stop to the next, with the right distance for those two. Its total is
+  "unknown" if a leg has no distance. Otherwise it's their exact sum, with a `~` just when a leg is
+  estimated.
+- A leg gets the remark `over` and the limit just when its exact length is above `--longest`.
+- Towns whose names look alike are grouped, with none that doesn't look like them. `merge`, `tour`
+  and `plan` end with the note for each group in the charts.
+- A plan has each of the itinerary's stops once, and no others. A fixed stop never moves, and no
+  stop moves past one. No allowed order is better, by the four rules above. An itinerary that could
+  be read is refused just when more than 16 stops in a row aren't fixed.
+- A plan ends with all that `tour` prints for that order, with the same charts and options.
 
-The proofs stop at both ends, and these are only tested:
-- Reading: splitting text into lines, comments and words, reading a chart's units, telling a cell
-  from a name, which signs are gaps, reading a figure's digits, accepting every good chart, and
-  finding an itinerary's stops and which are booked. Which spellings are the same town is left to
-  Unicode's rules for case.
+These are only tested:
+- Reading a chart: splitting it into lines, comments and words, reading its units and its figures,
+  telling figures, gaps and names apart, spotting a digit in a name, and accepting every good chart.
+- Which names look alike. Which are the same town is left to Unicode's rules for case.
+- Reading an itinerary's stops, and which are booked.
 - Reading the options, and handing them and the charts, in order, to the proved steps.
-- Writing: the digits of a length (though the function that rounds it is proved to give the nearest
-  tenth), putting each cell and mark in its place beside the right names, the words and citations of
-  a note, which towns and which notes on entries are printed, that `check` gives the same notes on
-  spellings, that a printed triangle reads back, a plan's first line with its total as listed, and
-  the exit codes.
+- **That the notes on entries in doubt are printed, and cite the right figures and lines.** So it's
+  proved that a disagreement is found, but only tested that you're shown both charts.
+- Printing: which towns are shown, and putting each leg, cell and mark beside the right names. The
+  digits of a length are tested too, though rounding is proved to give the nearest tenth.
+- The other words: the towns that an estimate is said to go through, the remark on the Total row,
+  a plan's first line with its total as listed, and the lines of a note on spellings.
+- That `check` gives the same notes on spellings, that a printed triangle reads back, and the exit
+  codes.
 - That `--brief` changes nothing but the notes, that it keeps those on charts that disagree, and
   that a brief triangle reads back as the same chart as the full one.
 
@@ -187,7 +188,7 @@ compared with a plain model on generated charts and options. Where two ways are 
 model accepts either. For `plan`, the model tries every allowed order. A cell too many or too few,
 and a lost space beside a cell, are tried at every place in charts of up to five towns. `check`,
 `merge` and `tour` are run on 1,050 towns, and again with each of them spelled two ways. `plan` is
-run on the second of those, with 16 stops between bookings, and on a trip of 100,000 stops. The
+run with those two spellings and 16 stops between bookings, and on a trip of 100,000 stops. The
 memory that a triangle takes is tested on 400 towns.
 
 It isn't proved that the program never stops with a panic. Some indexes and sums are checked as it
