@@ -37,3 +37,45 @@ come first. A `/` parts the lines of a chart, and its `units: miles` line is lef
    puts Bath 100 miles from "Mile House". An extra `--` or `n/a` beside a name joins it, as in
    "n/a Cork". A lower triangle that's cut short after a row, or within a name, just has fewer towns
    or a shorter name, such as "Invernes".
+
+## 2027-01-07, at 0a0cceb: no bug found
+This second review looked where the first didn't.
+
+### What was tried, on the built program
+- 2,353 random sets of charts, with comments, blank lines, three line endings and awkward names,
+  against a separate model. It compared every line of the notes on entries in doubt, including the
+  figure, file and line that each cites, and the "may be too short" notes. For `tour`, it checked each
+  leg's marks and notes, the towns that an estimate goes through, and that each cell is in its town's
+  column in both shapes.
+- About 5,000 pairs of spellings, drawn from Unicode's tables of accents, case and punctuation. Names
+  that differ in case or in how an accent is typed were one town, but for Turkish ı, which is warned
+  of. The warning misses phonetic and rare letters, and marks in other scripts, such as Қ and К.
+- 12,570 characters that aren't letters, in four kinds of name, printed and read back in both shapes.
+- Repeated and misspelled options, files given as pipes, a closed standard input, an itinerary that
+  arrives slowly, and a slow reader of the output.
+- Large charts that are faulty: with gaps, in the wrong unit, or along one road with every entry
+  disputed. Each command took 2 s at most on 300 towns, and 13 s and 753 MB at most on 1,000.
+
+### For the owner to decide
+These too follow from the stated rules, and are written as above, with the worst first.
+1. **A miscopied figure can steer a plan, with no mark on its legs or totals.** In examples/, plan
+   `Glasgow / Perth / Fort William / Inverness / Edinburgh` with scotland.txt. The order that's given
+   comes to `381 mi`, since it avoids the `312?` from Inverness to Perth. With that figure mended to
+   112, another order comes to 329. The only signs are the triangle's `?` and its note, which
+   `--brief` leaves off. Should a plan say that its order rests on an entry in doubt?
+2. **A far too long entry isn't flagged if the short way needs two towns.** With
+   `Ayr / 10 Bath / - 10 Cork / 900 - 10 Deal`, `check` says "none is in doubt", and a tour from Ayr to
+   Deal says a plain `900 mi`, though the chain is 30. `merge` prints that 900 in a row with `~20` and
+   `10`. This can happen where charts are joined in a ring.
+3. **A `#` in a name without quotes cuts it short, and can join two places.** `Ayr / 10 Camp #1` and
+   `Bath / 5 Camp #2` give Ayr to Bath as `~15 mi`, through "Camp", and exit 0.
+4. **An itinerary that's written as a list with `*` bullets is all booked.** Put `* ` before every stop
+   of ideas.txt, and `plan` says "The order as listed is already the best." of `~733 mi`. Without the
+   bullets it finds 455. Should it say when no stop could move?
+5. **A `?` typed after a figure, for "not sure", is dropped.** With `Ayr / 120? Bath`, a tour says a
+   plain `120 mi`. This is the first review's case 1, but in a chart that was copied by hand.
+6. **An abbreviation splits a town with no warning.** With `St Andrews / 13 Dundee / 35 22 Perth` and
+   `Saint Andrews / 50 Edinburgh / - 44 Perth`, St Andrews to Edinburgh is `~79 mi`, and not 50.
+7. **A saved tour's estimates can grow.** Tour Aberdeen, Fort William and Glasgow with scotland.txt,
+   save the triangle, and tour them again from that. The file says `~169`, but the leg is now `~255 mi`,
+   since Inverness isn't in it.
