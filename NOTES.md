@@ -1,9 +1,7 @@
 # Notes
 
 ## Open questions about the spec
-- Should `--brief` also leave off the notes on charts that disagree, and on two spellings? Its
-  ticket asks for no `#` lines after the triangle, but rules 4 and 9 (and SPEC.md's "both cited")
-  need those two kinds, and the ticket doesn't set them aside. So for now they stay.
+None.
 
 ## Rules that must always hold
 1. A distance is the same in both directions.
