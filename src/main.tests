@@ -79,11 +79,94 @@ test "a merged chart reads back, and its estimates are still estimates" with sce
   })
 }
 
-test "a merged chart loses its marks when it's read back" with scenarios {
+test "a merged chart's marks come back as ?, even if nothing else is wrong" with scenarios {
   with_tool(() => {
     write_file("merged", run_command("merge slip rival").stdout)
-    expect run_command("merge merged --margin 100%")
-      == CommandResult { stdout: "units: miles\nAyr\n10  Bath\n52  20  Cork\n" }
+    expect run_command("merge merged --margin 100% --brief")
+      == CommandResult { stdout: "units: miles\nAyr\n10?  Bath\n52?  20   Cork\n" }
+  })
+}
+
+test "a saved tour's doubt marks the legs and the total that rest on it" with scenarios {
+  with_tool(() => {
+    saved = """
+      units: miles
+      Inverness
+      312?  Perth
+      # A marked distance rests on an entry that's in doubt:
+      # ? Inverness to Perth: more than 20% longer than the 168 mi through Fort William
+      #     312 mi in scotland.txt line 7
+      #     Inverness to Fort William is 65 mi in scotland.txt line 8
+      #     Fort William to Perth is 103 mi in scotland.txt line 8
+
+      """
+    write_file("saved.txt", saved)
+    write_file("tay.txt", "units: miles\nPerth\n22 Dundee\n")
+    stdout = """
+      Perth to Inverness    312 mi  ?
+      Inverness to Dundee  ~334 mi  ? estimate, through Perth
+      Total                ~646 mi  ? 1 leg is estimated
+
+      units: miles
+      Perth
+       312?  Inverness
+        22   ~334?  Dundee
+      # ~ is an estimate, by the shortest chain of known entries.
+      # A marked distance rests on an entry that's in doubt:
+      # ? Inverness to Perth: marked as in doubt in the chart
+      #     312 mi in saved.txt line 3
+
+      """
+    expect run_command("tour - saved.txt tay.txt", input: "Perth\nInverness\nDundee\n")
+      == CommandResult { stdout }
+  })
+}
+
+test "check lists marked figures last, unless their entry has another ? note" with scenarios {
+  with_tool(() => {
+    saved = """
+      units: miles
+      Edinburgh
+      47! Glasgow
+      156 169 Inverness
+      44 59 312? Perth
+      132 108 65 103 Fort William
+      127 147 104 87 ~169? Aberdeen
+
+      """
+    write_file("saved.txt", saved)
+    write_file("west.txt", "units: km\nGlasgow 76?\nEdinburgh\n")
+    stdout = """
+      ? Inverness to Perth: more than 20% longer than the 168 mi through Fort William
+          312 mi in saved.txt line 5
+          Inverness to Fort William is 65 mi in saved.txt line 6
+          Fort William to Perth is 103 mi in saved.txt line 6
+
+      ? Edinburgh to Glasgow: marked as in doubt in the chart
+          47 mi in saved.txt line 3
+          76 km (47.2 mi) in west.txt line 2
+
+      Checked 14 distances among 6 towns: 2 to look up again.
+
+      """
+    expect run_command("check saved.txt west.txt") == CommandResult { exit_code: 1, stdout }
+  })
+}
+
+test "a mark on an overridden figure is noted straight after its entry's dispute" with scenarios {
+  with_tool(() => {
+    write_file("unsure", "units: miles\nAyr\n12{each("!", "?", "!?")} Bath\n")
+    start = """
+      ! Ayr to Bath: the charts differ by more than 5%
+          10 mi in slip line 3, which is used
+          12 mi in unsure line 3
+
+      ? Ayr to Bath: marked as in doubt in the chart
+          12 mi in unsure line 3
+
+      ? Ayr to Cork: more than 20% longer
+      """
+    expect run_command("check slip unsure").stdout.starts_with(start)
   })
 }
 
