@@ -1075,6 +1075,7 @@ test "check, merge and tour print what the model does, on busy charts" with scen
       "the charts differ",
       "longer than the",
       "may be too short",
+      "marked as in doubt",
       " ! estimate",
       " ? estimate",
       "!? estimate",
@@ -1093,6 +1094,33 @@ test "check, merge and tour print what the model does, on busy charts" with scen
 fn read_back(stdout: Str) -> Chart {
   triangle = stdout.split_text("\n\n").last() else panic("a split has at least one part")
   charts.read("saved", triangle)
+}
+
+// The words of a printed triangle's rows.
+fn words_of(stdout: Str) -> List<Text> {
+  rows = stdout.lines().filter(line => not line.starts_with("#"))
+  rows.join(" ").words().map(word => "{word}")
+}
+
+test "saving a triangle never takes a figure out of doubt, or changes it" with scenarios {
+  with_tool(() => {
+    var rng = random.new(4), doubtful = 0
+    for _ in 0..100 {
+      saved = run_on(Case { ..Case.busy(edit rng), shape: :lower }, "merge").stdout
+      write_file("saved", saved)
+
+      // No figure is beyond this margin, so only the saved marks can raise a doubt.
+      reread = words_of(run_command("merge saved --margin 99999mi").stdout)
+      for at, word in words_of(saved) {
+        if word.starts_with("~") { continue }
+        figure = word.trim_chars(ascii_set("!?"))
+        expect reread[at] == if figure == word { word } else { "{figure}?" }
+        if figure != word { doubtful += 1 }
+      }
+    }
+
+    expect doubtful >= 100
+  })
 }
 
 // Expects a brief printout to differ only after the triangle's last row. Returns it.

@@ -33,6 +33,12 @@ pub table Cell   | written: Str | tenths: Int? {
   huge           | "1,204.5"    | 12_045
 }
 
+pub table Mark | written: Str {
+  bang         | "!"
+  query        | "?"
+  both         | "!?"
+}
+
 // All of the model's lengths are in micrometers.
 pub table Unit | symbol: Str | tenth: Int {
   km           | "km"        | 100_000_000
@@ -72,6 +78,8 @@ pub data Drawn {
   is_in_capitals: Bool,
   listed: Towns,
   cells: [[Cell; 6]; 6],
+  doubted: Cell?,  // This has the mark after it wherever it's in the chart, unless it's a gap.
+  mark: Mark,
 }
 
 fn distinct(towns: [Town]) -> List<Town> {
@@ -81,6 +89,10 @@ fn distinct(towns: [Town]) -> List<Town> {
 }
 
 fn Drawn.cell(self, a: Int, b: Int) -> Cell { @cells[max(a, b)][min(a, b)] }
+
+fn Drawn.written(self, cell: Cell) -> Text {
+  "{cell.written}{if @doubted == cell and cell != :gap { @mark.written } else { "" }}"
+}
 
 fn Drawn.name(self, town: Town, has_lookalikes: Bool) -> Text {
   name = town.spelled(has_lookalikes)
@@ -96,7 +108,7 @@ pub fn Drawn.file_text(self, has_lookalikes: Bool) -> Text {
       if column == row {
         text.add(" {@name(towns[row], has_lookalikes)}")
       } else if (column > row) == (@shape == :upper) {
-        text.add(" {@cell(row, column).written}")
+        text.add(" {@written(@cell(row, column))}")
       }
     }
   }
@@ -139,6 +151,8 @@ fn Drawn.busy(edit rng: random.Rng, gaps: F64) -> Drawn {
     is_in_capitals: rng.chance(0.5),
     listed: rng.sample(Town.all, rng.between(2, 6)),
     cells,
+    doubted: one_or_none(edit rng, Cell.all),
+    mark: one_of(edit rng, Mark.all),
   }
 }
 
@@ -199,7 +213,7 @@ fn counted(count: Int, one: Str, many: Str) -> Text {
   "{count} {if count == 1 { one } else { many }}"
 }
 
-data Given { length: Int, citation: Text }
+data Given { length: Int, citation: Text, is_marked: Bool }
 
 // Every chart's figure for two towns.
 fn Case.given(self, from: Town, to: Town) -> List<Given> {
@@ -213,7 +227,7 @@ fn Case.given(self, from: Town, to: Town) -> List<Given> {
     converted = if chart.unit == @unit() { "" } else { " ({@amount(length)})" }
     line = 2 + if chart.shape == :upper { min(a, b) } else { max(a, b) }
     citation = "{decimal(tenths)} {chart.unit.symbol}{converted} in c{index} line {line}"
-    all.push(Given { length, citation })
+    all.push(Given { length, citation, is_marked: chart.doubted == chart.cell(a, b) })
   }
 
   all
@@ -281,6 +295,14 @@ pub fn Case.notes(self, checked: Str) -> List<Note> {
     if count < 2 { continue }
     heading = "? {@label(from, to)}: may be too short, as it makes {count} others look too long"
     notes.push(Note { from, to, lines: [heading, @given(from, to)[0].citation] })
+  }
+
+  for (from, to) in @pairs() {
+    marked = @given(from, to).filter(one => one.is_marked)
+    is_queried = notes.any(note => note.is_about(from, to) and note.lines[0].starts_with("?"))
+    if marked.is_empty() or is_queried { continue }
+    heading = "? {@label(from, to)}: marked as in doubt in the chart"
+    notes.push(Note { from, to, lines: [heading] + marked.map(one => one.citation) })
   }
 
   notes
