@@ -26,6 +26,10 @@ None.
 13. A plan's legs, total, marks and notes are just those that `tour` gives for the same order.
 14. `--brief` never changes a distance, a mark, the order of our stops or the exit code.
 15. A brief triangle reads back as the same chart as the full one does.
+16. An entry that's marked in a chart is never shown without a `?`, nor is an estimate or a total
+    that's made from it.
+17. A flag never changes a distance.
+18. A printed triangle reads back, with the same towns and figures.
 
 ## Other rules
 - A figure is from 0.1 to 99,999.9, with at most one decimal place. 1,204 is accepted, while 0, 12,5
@@ -48,6 +52,10 @@ None.
   is one that an earlier chart overrides.
 - The way through a third town uses only the figures that are in use. So a chart with 58, 58 and 140
   is flagged by itself, but not after one that gives 60 and 60.
+- A marked figure puts its entry in doubt even if an earlier chart overrides it. Unless the entry
+  has another `?` note, it gets "marked as in doubt in the chart", with a line for each marked
+  figure. Entries with only that note are listed after the other entries.
+- A note cites a figure without its mark.
 - A flagged entry is still known, and is used in totals and chains with its mark.
 - An entry "may be too short" if it's in the best shortcut for two or more flagged pairs.
 - A total is rounded once, so it may differ slightly from the sum of the printed legs.
@@ -69,6 +77,6 @@ None.
 - With `--brief`, the only lines after the triangle are the `!` notes that it would have anyway, and
   then the notes on spellings. They have no heading. An entry that's marked `!?` keeps just its `!`
   note, and the `?` mark alone is the flag that rule 5 asks for.
-- A printed triangle can be read back as a chart. It loses its `!` and `?`, an estimate such as
-  `~47` is a gap, even if it was typed, and converted figures stay rounded, so keep the original
+- When a printed triangle is read back, a figure's `!` becomes a `?`, an estimate such as `~47` or
+  `~47?` is a gap, even if it was typed, and converted figures stay rounded, so keep the original
   charts.

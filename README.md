@@ -23,6 +23,10 @@ Write `-` for a missing entry. The columns needn't line up, and `#` begins a com
 around a name that has a number or a `#` in it, such as `"29 Palms"`. An itinerary has one town on
 each line.
 
+If you aren't sure of a figure, put a `?` straight after it, as in `120?`. A figure with `!`, `?` or
+`!?` after it, in any chart, puts its entry in doubt with a `?`, so a saved triangle keeps its
+doubts.
+
 A row with a figure too many or too few is refused, unless it can't be told from a good row. So
 `7 100 Mile House` with a figure left out, `Ayr10 20 30` and `5 miles Bath` are read as rows for the
 towns "Mile House", "Ayr10" and "miles Bath".
@@ -66,7 +70,7 @@ In the folder examples/:
 |-|-|
 | `~` | An estimate, by the shortest chain of known entries |
 | `!` | Charts disagree. **The one that you named first is used,** and all are cited |
-| `?` | An entry is much longer than going through a third town, or so short that it makes several others look too long |
+| `?` | An entry is much longer than going through a third town, is so short that it makes several others look too long, or is marked in a chart |
 | `-` | No chain of known entries joins the two towns |
 
 An estimate or a total has the marks of the entries that it's made from.
@@ -141,20 +145,21 @@ allowed orders, the best has:
 These are proved, for any charts, with or without `--brief`. The proofs begin after the text is
 split into words, and end before the answers are laid out on the page.
 - A chart is accepted only if its rows make a whole lower or upper triangle. Each figure is entered
-  for the row and the column where it stands, and none is lost or made up. An estimate such as `~47`
-  isn't a figure: it's read as a gap, even if you typed it.
+  for the row and the column where it stands, with any mark, and none is lost or made up. An
+  estimate such as `~47` isn't a figure: it's read as a gap, even if you typed it.
 - Outside quotes, a word with a digit never joins a longer name.
-- Merging keeps every figure of every chart, with its source, under its own two towns and in the
-  order of the charts. The first is used exactly, and never an average.
+- Merging keeps every figure of every chart, with its mark and its source, under its own two towns
+  and in the order of the charts. The first is used exactly, and never an average.
 - A distance is the same in both directions. A mile is exactly 1.609344 km.
 - A known entry is never replaced. A missing one gets a shortest chain of known entries, and stays
   unknown only if there's no chain. An estimate's number is written with a `~`.
 - An entry is in doubt with a `!` just when two of its figures differ beyond the tolerance.
-- An entry is in doubt with a `?` just when it's too long or may be too short. It's too long if a
-  third town beats any of its figures by more than the margin, going by the figures that are in use.
-  It may be too short if it's part of the best shortcut for two or more entries that are too long.
+- An entry is in doubt with a `?` just when it's too long, may be too short or is marked in any
+  chart. It's too long if a third town beats any of its figures by more than the margin, going by
+  the figures that are in use. It may be too short if it's part of the best shortcut for two or more
+  entries that are too long.
 - A leg, a total and a triangle's cell have a `!` or a `?` just when an entry that they're made from
-  is in doubt in that way. Marks in a chart that you read back don't count.
+  is in doubt in that way.
 - A tour has a leg from each stop to the next, with the right distance for those two. Its total is
   "unknown" if a leg has no distance. Otherwise it's their exact sum, with a `~` just when a leg is
   estimated.

@@ -4,8 +4,8 @@ import ./charts { Chart, Entry }
 import ./lengths { Figure }
 import ./roads { Roads, Town }
 
-// One chart's figure for a pair of towns, and where it was read.
-pub data Reading { figure: Figure, chart: Text, line: Int }
+// One chart's figure for a pair of towns, whether it's marked as in doubt, and where it was read.
+pub data Reading { figure: Figure, is_marked: Bool, chart: Text, line: Int }
 
 // Two towns, with the lower number first, so that both directions have the same key.
 pub data Pair { first: Town, second: Town }
@@ -47,9 +47,12 @@ spec fn is_between(chart: Chart, entry: Entry, a: Text, b: Text) -> Bool {
 }
 
 spec fn given_by(chart: Chart, entries: [Entry], a: Text, b: Text) -> [Reading] {
-  entries
-    .filter(entry => is_between(chart, entry, a, b))
-    .map(entry => Reading { figure: entry.figure, chart: chart.name, line: entry.line })
+  entries.filter(entry => is_between(chart, entry, a, b)).map(entry => Reading {
+    figure: entry.figure,
+    is_marked: entry.is_marked,
+    chart: chart.name,
+    line: entry.line,
+  })
 }
 
 // Every figure that the charts give for the towns with these two keys, in the order of the charts.
@@ -114,7 +117,13 @@ fn Atlas.add(edit self, chart: Chart) {
       @recorded(a, b) == (old self).recorded(a, b) + given_by(chart, chart.entries[..at], a, b)
     }
 
-    reading = Reading { figure: entry.figure, chart: chart.name, line: entry.line }
+    reading = Reading {
+      figure: entry.figure,
+      is_marked: entry.is_marked,
+      chart: chart.name,
+      line: entry.line,
+    }
+
     @record(towns[entry.row], towns[entry.column], reading)
   }
 }

@@ -3,8 +3,8 @@ import unicode
 import ./lengths { Figure, Tenths, Unit }
 import ./syntax { Line, Mistake, Word }
 
-// `row` and `column` are positions in the chart's list of towns.
-pub data Entry { row: Size, column: Size, figure: Figure, line: Int }
+// `row` and `column` are positions in the chart's list of towns. A marked figure has a ! or a ?.
+pub data Entry { row: Size, column: Size, figure: Figure, is_marked: Bool, line: Int }
 
 // A gap in the triangle has no entry.
 pub data Chart { name: Text, unit: Unit, towns: List<Text>, entries: List<Entry> }
@@ -40,12 +40,13 @@ spec fn cell_at(rows: [Row], index: Int, column: Int) -> Word? {
   if column < index { row.before.get(column) } else { row.after.get(column - index - 1) }
 }
 
-// The entry has the figure that's written where its row meets its column.
+// The entry has the figure that's written where its row meets its column, and keeps its mark.
 spec fn is_in_place(rows: [Row], unit: Unit, entry: Entry) -> Bool {
   cell_at(rows, entry.row, entry.column) is some(cell)
     and not is_gap(cell.text)
     and tenths_of(cell.text) == entry.figure.tenths
     and entry.figure.unit == unit
+    and entry.is_marked == (cell.text.ends_with("!") or cell.text.ends_with("?"))
     and entry.line == rows[entry.row].line
 }
 
@@ -103,7 +104,8 @@ fn read_triangle(name: Str, unit: Unit, rows: [Row]) -> Chart {
       }
 
       figure = read_cell(cell.text, unit, row.line) else continue
-      entries.push(Entry { row: index, column: first_column + offset, figure, line: row.line })
+      (column, is_marked) = (first_column + offset, without_marks(cell.text).size < cell.text.size)
+      entries.push(Entry { row: index, column, figure, is_marked, line: row.line })
     }
   }
 
@@ -211,8 +213,10 @@ fn check_counts(row: Row, shape: Shape, index: Size, row_count: Size) {
   }
 }
 
-// A printed triangle has these marks after its doubtful figures.
-fn tenths_of(text: Str) -> Tenths? { lengths.read_tenths(text.trim_suffix("?").trim_suffix("!")) }
+// A doubtful figure has !, ? or !? after it, whether it was typed or is in a printed triangle.
+fn without_marks(text: Str) -> Str { text.trim_suffix("?").trim_suffix("!") }
+
+fn tenths_of(text: Str) -> Tenths? { lengths.read_tenths(without_marks(text)) }
 
 // Returns none for a gap.
 fn read_cell(text: Str, unit: Unit, line: Int) -> Figure? {

@@ -17,6 +17,7 @@ pub data Findings {
   disputes: Set<Pair>,
   suspects: Map<Pair, Suspect>,
   shared_steps: Map<Pair, Int>,  // entries that are in several suspects' shortcuts, and how many
+  marked: Set<Pair>,             // entries that a chart itself marks as in doubt
 }
 
 // These are just the doubts that the atlas gives rise to, by these limits.
@@ -25,6 +26,7 @@ pub spec fn Findings.are_for(self, atlas: Atlas, limits: Limits) -> Bool {
     and are_disputes(atlas, limits.tolerance, @disputes)
     and are_suspects(atlas, limits.margin, @suspects)
     and are_shared_steps(@suspects, @shared_steps)
+    and are_marked(atlas, @marked)
 }
 
 pub fn Findings.of(atlas: Atlas, limits: Limits) -> Findings {
@@ -32,7 +34,8 @@ pub fn Findings.of(atlas: Atlas, limits: Limits) -> Findings {
 
   disputes = find_disputes(atlas, limits.tolerance)
   suspects = find_suspects(atlas, limits.margin)
-  Findings { limits, disputes, suspects, shared_steps: find_shared_steps(suspects) }
+  shared_steps = find_shared_steps(suspects)
+  Findings { limits, disputes, suspects, shared_steps, marked: find_marked(atlas) }
 }
 
 spec fn any_two_disagree(readings: [Reading], tolerance: Allowance) -> Bool {
@@ -194,4 +197,23 @@ fn find_shared_steps(suspects: Map<Pair, Suspect>) -> Map<Pair, Int> {
 
   counts.retain((_, count) => count >= 2)
   counts
+}
+
+// A mark counts in any chart, including one that an earlier chart overrides.
+spec fn are_marked(atlas: Atlas, marked: Set<Pair>) -> Bool {
+  every pair: Pair {
+    marked.has(pair)
+      == (atlas.readings.get(pair) is some(readings) and any one in readings { one.is_marked })
+  }
+}
+
+fn find_marked(atlas: Atlas) -> Set<Pair> {
+  claim are_marked(atlas, result)
+
+  var marked = Set<Pair>()
+  for pair, readings in atlas.readings {
+    if readings.any(reading => reading.is_marked) { marked.add(pair) }
+  }
+
+  marked
 }

@@ -33,7 +33,8 @@ spec fn Notes.records(self, entry: Pair, is_disputed: Bool, is_suspect: Bool) ->
 // An entry has a note of each kind just when something of that kind was found about it.
 pub spec fn Notes.are_for(self, findings: Findings) -> Bool {
   every entry: Pair {
-    is_suspect = findings.suspects.has(entry) or findings.shared_steps.has(entry)
+    is_suspect =
+      findings.suspects.has(entry) or findings.shared_steps.has(entry) or findings.marked.has(entry)
     @records(entry, findings.disputes.has(entry), is_suspect)
   }
 }
@@ -71,6 +72,21 @@ pub fn Notes.of(atlas: Atlas, findings: Findings, unit: Unit) -> Notes {
     }
 
     notes.add(pair, too_long_note(atlas, pair, suspect, findings.limits.margin, unit))
+  }
+
+  // A mark doesn't say what's wrong, so it only gets a note if no other ? does.
+  for pair in findings.marked {
+    invariant every entry: Pair {
+      is_marked = findings.marked.has(entry) and not _rest.has(entry)
+      notes.records(
+        entry,
+        findings.disputes.has(entry),
+        is_marked or findings.suspects.has(entry) or findings.shared_steps.has(entry),
+      )
+    }
+
+    if findings.suspects.has(pair) or findings.shared_steps.has(pair) { continue }
+    notes.add(pair, marked_note(atlas, pair, unit))
   }
 
   notes
@@ -174,6 +190,14 @@ fn too_short_note(atlas: Atlas, pair: Pair, count: Int, unit: Unit) -> Note {
 
   heading = "{pair_name(atlas, pair)}: may be too short, as it makes {count} others look too long"
   Note { doubt: :suspect, heading, details: [citation(atlas.readings[pair][0], unit)] }
+}
+
+fn marked_note(atlas: Atlas, pair: Pair, unit: Unit) -> Note {
+  claim result.doubt == :suspect
+
+  heading = "{pair_name(atlas, pair)}: marked as in doubt in the chart"
+  marked = atlas.readings[pair].filter(reading => reading.is_marked)
+  Note { doubt: :suspect, heading, details: marked.map(reading => citation(reading, unit)) }
 }
 
 // A note for each group of names that may be one town. These aren't about an entry, so they're kept
