@@ -205,6 +205,25 @@ test "check cites both charts of a disagreement, and all sides of a shortcut" wi
   })
 }
 
+test "an entry that's much longer than a chain of three is flagged, and still used" with scenarios {
+  with_tool(() => {
+    write_file("ring.txt", "units: miles\nAyr\n10 Bath\n- 10 Cork\n900 - 10 Deal\n")
+    stdout = """
+      ? Ayr to Deal: more than 20% longer than the 30 mi through Bath, Cork
+          900 mi in ring.txt line 5
+          Ayr to Bath is 10 mi in ring.txt line 3
+          Bath to Cork is 10 mi in ring.txt line 4
+          Cork to Deal is 10 mi in ring.txt line 5
+
+      Checked 4 distances among 4 towns: 1 to look up again.
+
+      """
+    expect run_command("check ring.txt") == CommandResult { exit_code: 1, stdout }
+    expect run_command("tour - ring.txt", input: "Deal\nAyr").stdout
+      .starts_with("Deal to Ayr  900 mi  ?\n")
+  })
+}
+
 test "a figure that has lost a digit is named first, and marked in a tour" with scenarios {
   with_tool(() => {
     write_file("short", "units: km\nA\n100 B\n200 10 C\n300 200 100 D")
