@@ -1,6 +1,7 @@
 // Looks for likely copying errors in merged charts.
 import ./allowances { Allowance }
 import ./atlas { Atlas, Pair, Reading }
+import ./chains { is_chain, length_of }
 import ./lengths { Length }
 import ./roads { Roads, Town }
 
@@ -31,6 +32,16 @@ pub spec fn Findings.are_for(self, atlas: Atlas, limits: Limits) -> Bool {
 
 pub fn Findings.of(atlas: Atlas, limits: Limits) -> Findings {
   claim result.are_for(atlas, limits)
+
+  // If an entry isn't flagged, and no third town bears it out, then no chain is much shorter.
+  claim every pair: Pair, towns: [Town] {
+    if atlas.readings.has(pair)
+        and atlas.roads.known(pair.first, pair.second) is some(length)
+        and is_chain(atlas.roads, towns, pair.first, pair.second)
+        and limits.margin.is_beyond(length, length_of(atlas.roads, towns)) {
+      result.suspects.has(pair) or has_third_town(atlas.roads, pair)
+    }
+  }
 
   disputes = find_disputes(atlas, limits.tolerance)
   suspects = find_suspects(atlas, limits.margin)
@@ -71,6 +82,10 @@ fn find_disputes(atlas: Atlas, tolerance: Allowance) -> Set<Pair> {
 
 spec fn length_via(roads: Roads, pair: Pair, via: Town) -> Int? {
   (try roads.known(pair.first, via)) + (try roads.known(pair.second, via))
+}
+
+spec fn has_third_town(roads: Roads, pair: Pair) -> Bool {
+  any via: Town { length_via(roads, pair, via) is not none }
 }
 
 fn best_shortcut(roads: Roads, pair: Pair) -> Shortcut? {

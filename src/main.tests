@@ -1109,6 +1109,25 @@ test "check, merge and tour print what the model does, on busy charts" with scen
   })
 }
 
+test "check and merge print what the model does, on charts joined in rings" with scenarios {
+  set_time_limit(120s)
+  with_tool(() => {
+    var rng = random.new(5), chains = List<Text>()
+    for _ in 0..100 {
+      case = Case.in_rings(edit rng)
+      answers = answers_for(case)
+      expect printed(run_on(case, "check")) == case.check(answers.notes)
+      expect printed(run_on(case, "merge")) == answers.merge()
+      chains.extend(answers.notes.filter_map(note => note.lines[0].cut_text(" through ").1))
+    }
+
+    // The cases are only worth running if they keep reaching ways through one, two and four towns.
+    for commas in [0, 1, 3] {
+      expect chains.count(towns => towns.count(",") == commas) >= 5
+    }
+  })
+}
+
 // Returns the chart that's read from a printout's triangle and whatever follows it.
 fn read_back(stdout: Str) -> Chart {
   triangle = stdout.split_text("\n\n").last() else panic("a split has at least one part")

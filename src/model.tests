@@ -171,6 +171,23 @@ pub fn Case.busy(edit rng: random.Rng) -> Case {
   }
 }
 
+// The charts' entries join the towns in rings of four or more, so that few have a third town.
+pub fn Case.in_rings(edit rng: random.Rng) -> Case {
+  var case = Case.busy(edit rng)
+  for edit chart in case.charts {
+    chart.listed = rng.sample(Town.all, rng.between(4, 6))
+    for row, later in chart.listed {
+      for column, earlier in chart.listed[..row] {
+        if (Int(later) + Int(earlier)) % 2 == 0 and rng.chance(0.95) {
+          chart.cells[row][column] = :gap
+        }
+      }
+    }
+  }
+
+  case
+}
+
 pub fn Case.arguments(self) -> Text {
   var text = "c0 c1 c2"
   if @units is some(unit) { text.add(" --units {unit.name}") }
@@ -280,11 +297,34 @@ fn Case.too_long(self, from: Town, to: Town, checked: Str) -> (Note, Town)? {
   (Note { from, to, lines }, via)
 }
 
+// Only an entry that has no third town is compared with chains, and only by the figure that's used.
+fn Case.longer_than_chain(self, from: Town, to: Town, checked: Str) -> Note? {
+  if Town.all.any(via => @length_via(from, to, via) is not none) { return none }
+
+  (given, margin) = (@given(from, to), @margin else :twenty)
+  used = try given.first()
+  ties = @shortest_ways(from, to)
+  if not margin.is_passed(used.length, ties[0].length) { return none }
+
+  start =
+    "? {@label(from, to)}: more than {margin.written} longer than the {@amount(ties[0].length)}"
+  way = ties.first_where(one => checked.contains("{start} {@through(one)}\n")) else ties[0]
+
+  var lines: List<Text> = ["{start} {@through(way)}", used.citation]
+  for at in 1..way.towns.size {
+    (a, b) = (way.towns[at - 1], way.towns[at])
+    lines.push("{@label(a, b)} is {@given(a, b)[0].citation}")
+  }
+
+  Note { from, to, lines }
+}
+
 // All the notes, in no special order. `checked` is what `check` printed, and only breaks ties.
 pub fn Case.notes(self, checked: Str) -> List<Note> {
   var notes = List<Note>(), steps = List<(Town, Town)>()
   for (from, to) in @pairs() {
     if @dispute(from, to) is some(note) { notes.push(note) }
+    if @longer_than_chain(from, to, checked) is some(note) { notes.push(note) }
     (note, via) = @too_long(from, to, checked) else continue
     notes.push(note)
     steps.extend([(from, via), (via, to)])
@@ -366,17 +406,25 @@ fn Case.ways_on(self, start: Way, to: Town) -> List<Way> {
   all
 }
 
-fn Case.explanation(self, way: Way) -> Text {
-  "estimate, through {way.towns[1..way.towns.size - 1].map(town => @name(town)).join(", ")}"
+fn Case.shortest_ways(self, from: Town, to: Town) -> List<Way> {
+  all = @ways_on(Way { towns: [from], length: 0 }, to)
+  shortest = all.map(way => way.length).min()
+  all.filter(way => way.length == shortest)
 }
+
+fn Case.through(self, way: Way) -> Text {
+  "through {way.towns[1..way.towns.size - 1].map(town => @name(town)).join(", ")}"
+}
+
+fn Case.explanation(self, way: Way) -> Text { "estimate, {@through(way)}" }
 
 // The known entry, or else a shortest chain. Of several, it takes the one that a leg names.
 fn Case.way(self, from: Town, to: Town, legs: [Text]) -> Way? {
   if @known(from, to) is some(length) { return Way { towns: [from, to], length } }
 
-  all = @ways_on(Way { towns: [from], length: 0 }, to)
-  shortest = try all.map(way => way.length).min()
-  ties = all.filter(way => way.length == shortest)
+  ties = @shortest_ways(from, to)
+  if ties.is_empty() { return none }
+
   leg = legs.first_where(line => line.starts_with("{@label(from, to)} ")) else ""
   ties.first_where(way => leg.cut(';').0.ends_with(@explanation(way))) else ties[0]
 }
