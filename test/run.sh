@@ -34,7 +34,14 @@ odd_name=$(printf 'two\nlines')
 printf 'units: miles\nAyr 200\nBath\n' > "$odd_name"
 expect_exit 0 "$PROGRAM" merge chart "$odd_name"
 mv out merged
-expect_exit 0 "$PROGRAM" check merged
+expect_exit 1 "$PROGRAM" check merged
+cat > expected <<'END'
+? Ayr to Bath: marked as in doubt in the chart
+    100 mi in merged line 3
+
+Checked 1 distance among 2 towns: 1 to look up again.
+END
+diff expected out
 
 expect_exit 0 "$PROGRAM" --help
 expect_text out usage
