@@ -10,7 +10,8 @@ None.
 3. A missing distance is filled only by the shortest chain of known entries, and is always marked
    as an estimate.
 4. If two charts disagree by more than our tolerance, we're shown both, and where each came from.
-5. Every entry that's much longer than going through a third town is flagged.
+5. Every entry that's much longer than going through a third town is flagged. If no third town has
+   known entries to both its ends, it's flagged if it's much longer than the shortest chain.
 6. Our total is the sum of all our legs. If one has no distance, we're told so, and get no total.
 7. A chart with a figure too many or too few in a row is refused, and never read with its columns
    shifted. The limit is a slip that can't be told from a good row, since names don't all need
@@ -52,12 +53,15 @@ None.
   is one that an earlier chart overrides.
 - The way through a third town uses only the figures that are in use. So a chart with 58, 58 and 140
   is flagged by itself, but not after one that gives 60 and 60.
+- An entry with no third town is compared with the shortest chain by its figure in use alone. Its
+  note names the chain's towns and cites each link, in order. Any shortest chain will do.
 - A marked figure puts its entry in doubt even if an earlier chart overrides it. Unless the entry
   has another `?` note, it gets "marked as in doubt in the chart", with a line for each marked
   figure. Entries with only that note are listed after the other entries.
 - A note cites a figure without its mark.
 - A flagged entry is still known, and is used in totals and chains with its mark.
-- An entry "may be too short" if it's in the best shortcut for two or more flagged pairs.
+- An entry "may be too short" if it's in the best shortcut for two or more flagged pairs. Only
+  ways through a third town count, and not longer chains.
 - A total is rounded once, so it may differ slightly from the sum of the printed legs.
 - A tour returns home only if the itinerary says so. A town on two lines in a row is one stop, and
   a tour needs two. A stop that no chart has is refused. An itinerary of `-` is standard input.

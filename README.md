@@ -70,10 +70,15 @@ In the folder examples/:
 |-|-|
 | `~` | An estimate, by the shortest chain of known entries |
 | `!` | Charts disagree. **The one that you named first is used,** and all are cited |
-| `?` | An entry is much longer than going through a third town, is so short that it makes several others look too long, or is marked in a chart |
+| `?` | An entry is much longer than going through other towns, is so short that it makes several others look too long, or is marked in a chart |
 | `-` | No chain of known entries joins the two towns |
 
 An estimate or a total has the marks of the entries that it's made from.
+
+An entry is compared with the best way through a third town. If no town has known entries to both
+its ends, its figure in use is compared with the shortest chain instead. **An entry that has a third
+town is never compared with longer chains.** So 900 passes if the only third town is 450 from each
+end, even beside a chain of 30.
 
 Names that differ only in accents, spaces or punctuation are different towns, and every command
 warns of them. `merge`, `tour` and `plan` do so in their last lines, for every such name in the
@@ -85,7 +90,7 @@ charts, even if it isn't a stop. There the warning changes no distance, mark or 
 | Option | Default | What it chooses |
 |-|-|-|
 | `--tolerance 3mi` | 5% | How far two charts may differ, as a percentage or in `mi` or `km` |
-| `--margin 50%` | 20% | How much longer an entry may be than going through a third town, likewise |
+| `--margin 50%` | 20% | How much longer an entry may be than going through other towns, likewise |
 | `--longest 150mi` | none | The most to drive in a day, in `mi` or `km`. A longer leg of a tour or a plan says `over 150 mi` |
 | `--units km` | the first chart's | Whether to print `miles` or `km` |
 | `--shape upper` | `lower` | Which triangle to print |
@@ -156,8 +161,9 @@ split into words, and end before the answers are laid out on the page.
 - An entry is in doubt with a `!` just when two of its figures differ beyond the tolerance.
 - An entry is in doubt with a `?` just when it's too long, may be too short or is marked in any
   chart. It's too long if a third town beats any of its figures by more than the margin, going by
-  the figures that are in use. It may be too short if it's part of the best shortcut for two or more
-  entries that are too long.
+  the figures that are in use. If it has no third town, it's too long if a chain beats its figure in
+  use by more than the margin. It may be too short if it's part of the best way through a third town
+  for two or more entries that are too long.
 - A leg, a total and a triangle's cell have a `!` or a `?` just when an entry that they're made from
   is in doubt in that way.
 - A tour has a leg from each stop to the next, with the right distance for those two. Its total is
@@ -193,8 +199,8 @@ compared with a plain model on generated charts and options. Where two ways are 
 model accepts either. For `plan`, the model tries every allowed order. A cell too many or too few,
 and a lost space beside a cell, are tried at every place in charts of up to five towns. `check`,
 `merge` and `tour` are run on 1,050 towns, and again with each of them spelled two ways. `plan` is
-run with those two spellings and 16 stops between bookings, and on a trip of 100,000 stops. The
-memory that a triangle takes is tested on 400 towns.
+run with those two spellings and 16 stops between bookings, and on a trip of 100,000 stops. `check`
+is run on a ring of 1,050 towns. The memory that a triangle takes is tested on 400 towns.
 
 It isn't proved that the program never stops with a panic. Some indexes and sums are checked as it
 runs, and so is the rule that an entry is above 0 and joins two different towns.

@@ -1,17 +1,23 @@
 // Looks for likely copying errors in merged charts.
 import ./allowances { Allowance }
 import ./atlas { Atlas, Pair, Reading }
-import ./chains { is_chain, length_of }
+import ./chains { Chain, Routes, is_chain, is_shortest, length_of }
 import ./lengths { Length }
 import ./roads { Roads, Town }
 
 pub data Limits { tolerance: Allowance, margin: Allowance }
 
 // A way between two towns by two known entries.
-pub data Shortcut { via: Town, length: Length }
+data Shortcut { via: Town, length: Length }
 
-// The figures for one pair of towns that are much longer than going through a third.
-pub data Suspect { readings: List<Reading>, shortcut: Shortcut }
+// The figures for one pair of towns that are much longer than a way through other towns. That way
+// runs from the pair's first town to its second.
+pub data Suspect { readings: List<Reading>, way: Chain }
+
+// It's none if the way goes through several towns.
+fn Suspect.third_town(self) -> Town? {
+  if @way.towns is [_, via, _] { via } else { none }
+}
 
 pub data Findings {
   limits: Limits,
@@ -121,7 +127,7 @@ spec fn is_too_long(roads: Roads, pair: Pair, reading: Reading, margin: Allowanc
 }
 
 // It flags just the figures that are too long, and cites the best shortcut, which each exceeds.
-spec fn is_verdict(
+spec fn is_shortcut_verdict(
   roads: Roads,
   pair: Pair,
   readings: [Reading],
@@ -130,13 +136,17 @@ spec fn is_verdict(
 ) -> Bool {
   match verdict {
     none => every reading in readings { not is_too_long(roads, pair, reading, margin) }
-    some(suspect) => length_via(roads, pair, suspect.shortcut.via) == suspect.shortcut.length
+    some(suspect) => suspect.way.towns is [first, best, second]
+      and first == pair.first
+      and second == pair.second
+      and suspect.third_town() == best
+      and length_via(roads, pair, best) == suspect.way.length
       and (every via: Town {
-        if length_via(roads, pair, via) is some(length) { suspect.shortcut.length <= length }
+        if length_via(roads, pair, via) is some(length) { suspect.way.length <= length }
       })
       and suspect.readings.size > 0
       and (every reading in suspect.readings {
-        readings.has(reading) and margin.is_beyond(reading.figure.length(), suspect.shortcut.length)
+        readings.has(reading) and margin.is_beyond(reading.figure.length(), suspect.way.length)
       })
       and every reading in readings {
         if is_too_long(roads, pair, reading, margin) { suspect.readings.has(reading) }
@@ -144,16 +154,115 @@ spec fn is_verdict(
   }
 }
 
-fn judge(roads: Roads, pair: Pair, readings: [Reading], margin: Allowance) -> Suspect? {
-  claim is_verdict(roads, pair, readings, margin, result)
-
-  shortcut = try best_shortcut(roads, pair)
-  too_long =
-    readings.filter(reading => margin.is_exceeded(reading.figure.length(), shortcut.length))
-  if too_long.is_empty() { none } else { Suspect { readings: too_long, shortcut } }
+// It's a shortest chain if the figure in use is beyond any chain, and otherwise it's none.
+spec fn is_chain_verdict(roads: Roads, pair: Pair, margin: Allowance, verdict: Chain?) -> Bool {
+  roads.known(pair.first, pair.second) is some(length) and match verdict {
+    none => every towns: [Town] {
+      if is_chain(roads, towns, pair.first, pair.second) {
+        not margin.is_beyond(length, length_of(roads, towns))
+      }
+    }
+    some(chain) =>
+      is_shortest(roads, chain, pair.first, pair.second) and margin.is_beyond(length, chain.length)
+  }
 }
 
-// Every chart's figure is judged, including one that an earlier chart overrides.
+spec fn needs_chain(roads: Roads, pair: Pair) -> Bool {
+  pair.first < pair.second
+    and roads.known(pair.first, pair.second) is not none
+    and not has_third_town(roads, pair)
+}
+
+// Finds the entries that have no third town and are much longer than a chain. It goes town by town,
+// so that one search serves all of a town's entries and needn't be kept.
+fn find_shorter_chains(roads: Roads, margin: Allowance) -> Map<Pair, Chain> {
+  claim every pair: Pair {
+    if needs_chain(roads, pair) { is_chain_verdict(roads, pair, margin, result.get(pair)) }
+  }
+
+  var found = Map<Pair, Chain>()
+  for second, links in roads.links {
+    invariant every pair, _ in found { pair.second < second }
+    invariant every pair: Pair {
+      if pair.second < second and needs_chain(roads, pair) {
+        is_chain_verdict(roads, pair, margin, found.get(pair))
+      }
+    }
+
+    firsts =
+      links.keys().filter(first => first < second and not share_a_neighbor(roads, first, second))
+    if firsts.is_empty() { continue }
+
+    routes = Routes.to(roads, second)
+    for at, first in firsts {
+      invariant every pair, _ in found {
+        pair.second < second or (pair.second == second and firsts[..at].has(pair.first))
+      }
+
+      invariant every pair: Pair {
+        is_done = pair.second < second or (pair.second == second and firsts[..at].has(pair.first))
+        if is_done and needs_chain(roads, pair) {
+          is_chain_verdict(roads, pair, margin, found.get(pair))
+        }
+      }
+
+      chain = routes.chain_from(roads, first) else panic("an entry is a chain by itself")
+      if margin.is_exceeded(links[first], chain.length) { found[Pair { first, second }] = chain }
+    }
+  }
+
+  found
+}
+
+fn share_a_neighbor(roads: Roads, first: Town, second: Town) -> Bool {
+  claim if result { has_third_town(roads, Pair { first, second }) }
+
+  roads.links[first].any((via, _) => roads.known(second, via) is not none)
+}
+
+// Third towns judge every chart's figure, including one that an earlier chart overrides. If there's
+// no third town, chains judge the figure that's in use.
+spec fn is_verdict(
+  roads: Roads,
+  pair: Pair,
+  readings: [Reading],
+  margin: Allowance,
+  verdict: Suspect?,
+) -> Bool {
+  if has_third_town(roads, pair) {
+    is_shortcut_verdict(roads, pair, readings, margin, verdict)
+  } else {
+    is_chain_verdict(roads, pair, margin, verdict?.way)
+      and if verdict is some(suspect) {
+        suspect.readings == readings.first_items(1) and suspect.third_town() is none
+      } else {
+        true
+      }
+  }
+}
+
+fn judge(
+  roads: Roads,
+  pair: Pair,
+  readings: [Reading],
+  margin: Allowance,
+  shorter_chains: Map<Pair, Chain>,
+) -> Suspect? {
+  proved require has_third_town(roads, pair)
+    or is_chain_verdict(roads, pair, margin, shorter_chains.get(pair))
+  claim is_verdict(roads, pair, readings, margin, result)
+
+  shortcut = best_shortcut(roads, pair)
+    else return Suspect { readings: [readings[0]], way: try shorter_chains.get(pair) }
+
+  too_long =
+    readings.filter(reading => margin.is_exceeded(reading.figure.length(), shortcut.length))
+  if too_long.is_empty() { return none }
+
+  way = Chain { towns: [pair.first, shortcut.via, pair.second], length: shortcut.length }
+  Suspect { readings: too_long, way }
+}
+
 spec fn are_suspects(atlas: Atlas, margin: Allowance, suspects: Map<Pair, Suspect>) -> Bool {
   (every pair, _ in suspects { atlas.readings.has(pair) })
     and every pair, readings in atlas.readings {
@@ -164,6 +273,7 @@ spec fn are_suspects(atlas: Atlas, margin: Allowance, suspects: Map<Pair, Suspec
 fn find_suspects(atlas: Atlas, margin: Allowance) -> Map<Pair, Suspect> {
   claim are_suspects(atlas, margin, result)
 
+  shorter_chains = find_shorter_chains(atlas.roads, margin)
   var suspects = Map<Pair, Suspect>()
   for pair, readings in atlas.readings {
     invariant every done, _ in suspects { atlas.readings.has(done) and not _rest.has(done) }
@@ -171,16 +281,16 @@ fn find_suspects(atlas: Atlas, margin: Allowance) -> Map<Pair, Suspect> {
       _rest.has(done) or is_verdict(atlas.roads, done, all, margin, suspects.get(done))
     }
 
-    if judge(atlas.roads, pair, readings, margin) is some(suspect) { suspects[pair] = suspect }
+    suspects[pair] = judge(atlas.roads, pair, readings, margin, shorter_chains) else continue
   }
 
   suspects
 }
 
-// How many times this entry is a step of a suspect's shortcut.
+// How many times this entry is a step of a suspect's way through a third town.
 spec fn times_used(all: [MapEntry<Pair, Suspect>], step: Pair) -> Int {
-  all.count(one => Pair.of(one.key.first, one.value.shortcut.via) == step)
-    + all.count(one => Pair.of(one.key.second, one.value.shortcut.via) == step)
+  all.count(one => one.value.third_town() is some(via) and Pair.of(one.key.first, via) == step)
+    + all.count(one => one.value.third_town() is some(via) and Pair.of(one.key.second, via) == step)
 }
 
 spec fn are_shared_steps(suspects: Map<Pair, Suspect>, steps: Map<Pair, Int>) -> Bool {
@@ -206,8 +316,9 @@ fn find_shared_steps(suspects: Map<Pair, Suspect>) -> Map<Pair, Int> {
     }
 
     spec done += 1
-    counts.increment(Pair.of(pair.first, suspect.shortcut.via))
-    counts.increment(Pair.of(pair.second, suspect.shortcut.via))
+    via = suspect.third_town() else continue
+    counts.increment(Pair.of(pair.first, via))
+    counts.increment(Pair.of(pair.second, via))
   }
 
   counts.retain((_, count) => count >= 2)

@@ -20,7 +20,7 @@ data Options {
   shape: Shape = :lower,  // which triangle to print
   // how far two charts may differ, as in 5%, 3mi or 5km
   tolerance: Allowance = :percent(50),
-  // how much longer an entry may be than going through a third town
+  // how much longer an entry may be than going through other towns
   margin: Allowance = :percent(200),
   longest: LegLimit?,  // the most to drive in a day, as in 150mi or 240km
   brief: Bool,  // leave off the notes under the triangle, except on disagreements and spellings

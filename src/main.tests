@@ -1113,7 +1113,7 @@ test "check and merge print what the model does, on charts joined in rings" with
   set_time_limit(120s)
   with_tool(() => {
     var rng = random.new(5), chains = List<Text>()
-    for _ in 0..100 {
+    for _ in 0..200 {
       case = Case.in_rings(edit rng)
       answers = answers_for(case)
       expect printed(run_on(case, "check")) == case.check(answers.notes)
@@ -1121,8 +1121,8 @@ test "check and merge print what the model does, on charts joined in rings" with
       chains.extend(answers.notes.filter_map(note => note.lines[0].cut_text(" through ").1))
     }
 
-    // The cases are only worth running if they keep reaching ways through one, two and four towns.
-    for commas in [0, 1, 3] {
+    // The cases are only worth running if they keep reaching ways through one to four towns.
+    for commas in 0..4 {
       expect chains.count(towns => towns.count(",") == commas) >= 5
     }
   })

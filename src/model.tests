@@ -171,16 +171,16 @@ pub fn Case.busy(edit rng: random.Rng) -> Case {
   }
 }
 
-// The charts' entries join the towns in rings of four or more, so that few have a third town.
+// Most entries are between neighbors in a ring of towns, so few of them have a third town.
 pub fn Case.in_rings(edit rng: random.Rng) -> Case {
   var case = Case.busy(edit rng)
+  count = rng.between(4, 6)
   for edit chart in case.charts {
-    chart.listed = rng.sample(Town.all, rng.between(4, 6))
+    chart.listed = rng.sample(Town.all[..count], count)
     for row, later in chart.listed {
       for column, earlier in chart.listed[..row] {
-        if (Int(later) + Int(earlier)) % 2 == 0 and rng.chance(0.95) {
-          chart.cells[row][column] = :gap
-        }
+        apart = (Int(later) - Int(earlier)).abs()
+        if 1 < apart < count - 1 and rng.chance(0.95) { chart.cells[row][column] = :gap }
       }
     }
   }

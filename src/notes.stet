@@ -173,11 +173,13 @@ fn too_long_note(
 ) -> Note {
   claim result.doubt == :suspect
 
-  via = suspect.shortcut.via
+  towns = suspect.way.towns
+  through = towns[1..towns.size - 1].map(town => atlas.names[town]).join(", ")
   heading = "{pair_name(atlas, pair)}: more than {margin} longer than the "
-    + "{unit.show(suspect.shortcut.length)} through {atlas.names[via]}"
+    + "{unit.show(suspect.way.length)} through {through}"
   var details = suspect.readings.map(reading => citation(reading, unit))
-  for (from, to) in [(pair.first, via), (via, pair.second)] {
+  for at in 1..towns.size {
+    (from, to) = (towns[at - 1], towns[at])
     used = atlas.readings[Pair.of(from, to)][0]
     details.push("{atlas.names[from]} to {atlas.names[to]} is {citation(used, unit)}")
   }

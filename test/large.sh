@@ -39,6 +39,19 @@ awk '/T[0-9]+$/ {
 "$PROGRAM" merge --brief chart* > brief
 head -n 1051 out | cmp - brief
 
+# A ring of 1,050 towns has no third towns. Its one long entry is flagged, with the whole way round.
+awk 'BEGIN {
+  print "units: km\nT0"
+  for (row = 1; row < 1050; row++) {
+    for (column = 0; column < row - 1; column++) printf "%s ", (row - column == 1049 ? 9000 : "-")
+    print "1 T" row
+  }
+}' > ring
+"$PROGRAM" check ring > out || [ $? = 1 ]
+grep -q '^? T0 to T1049: more than 20% longer than the 1049 km through T1, T2, .*, T1048$' out
+[ "$(grep -c ' is 1 km in ring line ' out)" -eq 1049 ]
+grep -qx 'Checked 1,050 distances among 1,050 towns: 1 to look up again.' out
+
 # A second spelling of every town is warned of by all three commands, in the same order.
 for chart in chart*; do sed 's/T/T./' "$chart" > "dotted-$chart"; done
 "$PROGRAM" check chart* dotted* > out || [ $? = 1 ]
