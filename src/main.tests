@@ -1000,6 +1000,20 @@ test "a chart that can't be read is named, and nothing is printed" with scenario
   })
 }
 
+test "a name that a # would cut short is refused, in a chart or an itinerary" with scenarios {
+  with_tool(() => {
+    write_file("a.txt", "units: miles\nAyr\n10 Camp #1\n")
+    write_file("b.txt", "units: miles\nBath\n5 Camp #2\n")
+    reason = "a # with a digit after it may be part of a name. "
+      + "Put the name in quotes, or a space after the # if it begins a comment"
+    expect run_command("tour - a.txt b.txt", input: "Ayr\nBath\n")
+      == refused("a.txt line 3: {reason}")
+
+    write_file("trip", "#1 is home\nAyr\nBath #2\n")
+    expect run_command("{each("tour", "plan")} trip north") == refused("trip line 3: {reason}")
+  })
+}
+
 test "a reader that goes away ends the tool with 141" with scenarios {
   with_tool(() => {
     process = start_command("merge north")
