@@ -39,6 +39,8 @@ None.
 - A chart has to state its units, and can't list a town twice.
 - Files are UTF-8. Any of Unicode's line endings, such as a lone CR or a form feed, ends a line.
 - A name with a digit needs quotes, unless it's one word that doesn't begin like a figure, as A1 is.
+- A comment that follows a word is refused if its first `#` has a digit, of any script, straight
+  after it. That goes for any word, even a figure, the units or a name in quotes.
 - Names match whatever their case and the width of their spaces, and are printed as they were first
   spelled. Names that differ in accents, punctuation or a missing space are different towns.
 - Each group of such names gets a note of two lines, the same and in the same order from every

@@ -23,6 +23,10 @@ Write `-` for a missing entry. The columns needn't line up, and `#` begins a com
 around a name that has a number or a `#` in it, such as `"29 Palms"`. An itinerary has one town on
 each line.
 
+In a chart or an itinerary, a comment that follows a word can't have a digit straight after its `#`.
+So `Camp #1` is refused: write `"Camp #1"` for a name, or `Camp # 1` for a comment. Only a digit is
+caught, so `Camp #A` is still "Camp".
+
 If you aren't sure of a figure, put a `?` straight after it, as in `120?`. A figure with `!`, `?` or
 `!?` after it, in any chart, puts its entry in doubt with a `?`, so a saved triangle keeps its
 doubts.

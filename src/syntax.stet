@@ -52,7 +52,18 @@ fn read_words(line: Str, number: Int) -> List<Word> {
       words.push(Word { text, is_quoted })
     }
 
-    if comment is not none { break }
+    remark = comment else continue
+
+    // Otherwise Camp #1 and Camp #2 would both be Camp.
+    if not words.is_empty()
+        and remark.char_list().first() is some(first)
+        and unicode.is_digit(first) {
+      message = "a # with a digit after it may be part of a name. "
+        + "Put the name in quotes, or a space after the # if it begins a comment"
+      fail Mistake { line: number, message }
+    }
+
+    break
   }
 
   words
