@@ -1014,6 +1014,34 @@ test "a name that a # would cut short is refused, in a chart or an itinerary" wi
   })
 }
 
+test "a run of dashes is a gap, so an extra one is refused" with scenarios {
+  with_tool(() => {
+    write_file(
+      "extra.txt",
+      each(
+        "units: miles\nAyr 10 7\nBath -- 5\nCork\n",
+        "units: miles\nAyr\n10 Bath\n7 5 -- Cork\n",
+      ),
+    )
+    result = run_command("merge extra.txt")
+    expect result.exit_code == 2 and result.stdout == ""
+    expect result.stderr.starts_with("mileage: extra.txt line ")
+      and result.stderr.contains(": expected ")
+
+    write_file("ring.txt", "units: miles\nAyr\n10 Bath\n-- 10 Cork\n36 —— 10 Deal\n")
+    stdout = """
+      units: miles
+      Ayr
+       10  Bath
+      ~20   10  Cork
+       36  ~20   10  Deal
+      # ~ is an estimate, by the shortest chain of known entries.
+
+      """
+    expect run_command("merge ring.txt") == CommandResult { stdout }
+  })
+}
+
 test "a reader that goes away ends the tool with 141" with scenarios {
   with_tool(() => {
     process = start_command("merge north")
