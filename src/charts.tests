@@ -93,6 +93,37 @@ test "a cell too many is refused, wherever it is and whatever it holds" {
   }
 }
 
+// Every word of one to three dashes, of any kind.
+fn dashes() -> List<Text> {
+  kinds = ["-", "–", "—"]
+  ends = ["", "-", "–", "—"]
+  kinds.flat_map(a => ends.flat_map(b => ends.map(c => "{a}{b}{c}")))
+}
+
+test "any run of dashes is read as - is, in place of a cell or as one too many" {
+  whole = rows_of(each(Shape.all), each(1..=3))
+  for index, row in whole {
+    for at in 0..=row.size {
+      var extra = copy whole, replaced = copy whole
+      extra[index].insert(at, "@")
+      if at < row.size { replaced[index][at] = "@" }
+      for text in [text_of(extra), text_of(replaced)] {
+        plain = text.replace("@", "-")
+        for word in dashes() {
+          typed = text.replace("@", word)
+          expect refusal(typed) == refusal(plain)
+          if refusal(plain) == "accepted" { expect read("c", typed) == read("c", plain) }
+        }
+      }
+    }
+  }
+}
+
+test "dashes are part of a name between its words, or in quotes" {
+  expect read("c", "units: km\nStoke -- Trent\n5 \"-- Cork\"").towns
+    == ["Stoke -- Trent", "-- Cork"]
+}
+
 test "an extra figure that's mistyped isn't taken as part of a name" {
   expect refusal("units: km\nAyr\n5 l05 Bath").starts_with(`3: there's a figure inside "l05 Bath"`)
   expect refusal("units: km\nAyr (10) 20 30\nBath 5\nCork")
@@ -105,6 +136,7 @@ test "a slip that can't be told from a good row is read as one" {
     == ["Bath/Ayr 5 km", "Mile House/Ayr 7 km", "Mile House/Bath 100 km"]
   expect listing("units: km\nAyr10 20 30\nBath -\nCork") == ["Ayr10/Bath 20 km", "Ayr10/Cork 30 km"]
   expect listing("units: km\nAyr\n5 miles Bath") == ["miles Bath/Ayr 5 km"]
+  expect listing("units: km\nAyr\n5 n/a Bath") == ["n/a Bath/Ayr 5 km"]
 }
 
 // The figure 105, with any of its keys missed for another, or with a stray key anywhere.
