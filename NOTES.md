@@ -16,7 +16,7 @@ None.
 7. A chart with a figure too many or too few in a row is refused, and never read with its columns
    shifted. The limit is a slip that can't be told from a good row, since names don't all need
    quotes. `7 100 Mile House` with a figure left out is read as two figures and "Mile House", and
-   `Ayr10 20 30` and `5 miles Bath` as rows for "Ayr10" and "miles Bath".
+   `Ayr10 20 30`, `5 miles Bath` and `5 n/a Bath` as rows for "Ayr10", "miles Bath" and "n/a Bath".
 8. An estimate or a total has the marks of all the entries that it's made from, and no others.
 9. If `check` would point out two spellings, then `merge`, `tour` and `plan` on the same charts do
    too.
@@ -34,7 +34,8 @@ None.
 
 ## Other rules
 - A figure is from 0.1 to 99,999.9, with at most one decimal place. 1,204 is accepted, while 0, 12,5
-  and 1.204 are refused. `?`, long dashes, and `~` with or without a number are gaps, like `-`.
+  and 1.204 are refused. `?`, and `~` with or without a number, are gaps, like any run of dashes.
+- Dashes between two words of a name are part of it, just as they were typed.
 - A figure above 99,999.9 is refused even in a triangle that the program printed.
 - A chart has to state its units, and can't list a town twice.
 - Files are UTF-8. Any of Unicode's line endings, such as a lone CR or a form feed, ends a line.

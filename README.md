@@ -19,9 +19,9 @@ Put each chart in its own text file. Give its units, and then a row for each tow
     127  Edinburgh                         Edinburgh     -
     147    -  Glasgow                             Carlisle
 
-Write `-` for a missing entry. The columns needn't line up, and `#` begins a comment. Put quotes
-around a name that has a number or a `#` in it, such as `"29 Palms"`. An itinerary has one town on
-each line.
+Write `-` for a missing entry, or any word made only of `-`, `–` and `—`, such as `--`. The columns
+needn't line up, and `#` begins a comment. Put quotes around a name that has a number or a `#` in
+it, such as `"29 Palms"`. An itinerary has one town on each line.
 
 In a chart or an itinerary, a comment that follows a word can't have a digit straight after its `#`.
 So `Camp #1` is refused: write `"Camp #1"` for a name, or `Camp # 1` for a comment. Only a digit is
@@ -33,7 +33,8 @@ doubts.
 
 A row with a figure too many or too few is refused, unless it can't be told from a good row. So
 `7 100 Mile House` with a figure left out, `Ayr10 20 30` and `5 miles Bath` are read as rows for the
-towns "Mile House", "Ayr10" and "miles Bath".
+towns "Mile House", "Ayr10" and "miles Bath". An extra `--` is refused, but an extra `n/a` still
+joins the name, as in "n/a Cork".
 
 ## Trying it
 In the folder examples/:

@@ -133,8 +133,16 @@ fn is_gap(text: Str) -> Bool {
 
   match text.strip_prefix("~") {
     some(estimate) => estimate.trim_chars(ascii_set("0123456789.,!?")).is_empty()
-    none => text is "-" | "–" | "—" | "?"
+    none => text == "?" or is_dashes(text)
   }
+}
+
+fn is_dashes(text: Str) -> Bool {
+  for char in text.chars {
+    if char is not '-' | '–' | '—' { return false }
+  }
+
+  not text.is_empty()
 }
 
 // This is true of a mistyped figure too, such as 1O5 or ~l5, so that it isn't taken as a name.
