@@ -1042,6 +1042,37 @@ test "a run of dashes is a gap, so an extra one is refused" with scenarios {
   })
 }
 
+test "a second line of units is refused" with scenarios {
+  with_tool(() => {
+    write_file("twice.txt", "units: miles\nUnits: km\n10 Bath\n")
+    reason = "a chart has only one line of units. If this is a town, put its name in quotes"
+    expect run_command("check twice.txt") == refused("twice.txt line 2: {reason}")
+  })
+}
+
+test "names that are refused without quotes are allowed in them, and printed in them"
+    with scenarios {
+  with_tool(() => {
+    odd = """
+      units: km
+      "units: km"
+      10 "-- Cork"
+      12 7 "Camp #1" # 2 nights, pitch #14
+      #3 was closed
+
+      """
+    write_file("odd.txt", odd)
+    stdout = """
+      units: km
+      "units: km"
+      10  "-- Cork"
+      12   7  "Camp #1"
+
+      """
+    expect run_command("merge odd.txt") == CommandResult { stdout }
+  })
+}
+
 test "a reader that goes away ends the tool with 141" with scenarios {
   with_tool(() => {
     process = start_command("merge north")
