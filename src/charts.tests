@@ -232,6 +232,27 @@ test "a figure that's mistyped, negative or 0 is refused" {
   expect refusal("units: km\nA\n0 B") == "3: two towns can't be 0 apart; write - for a gap"
 }
 
+test "a line that could begin a chart is never read as a row of one" {
+  heading = each("units:", "Units:", "\tUNITS:") + each("km", " Miles", ` "km"`, " mi # page 4")
+  expect refusal("{heading}\nAyr") == "accepted"
+
+  // It takes the place of each town in turn, with the cells after it that an upper triangle needs.
+  whole = rows_of(each(Shape.all), each(1..=3))
+  for index, row in whole {
+    var rows = copy whole
+    at = row.find(names[index]) else panic("each row has its town")
+    rows[index] = [heading] + row[at + 1..]
+    expect refusal(text_of(rows)).starts_with("{index + 2}: a chart has only one line of units")
+  }
+}
+
+test "any later line that begins with units: is refused, and no other" {
+  expect refusal("units: km\n{each("units:", "units: yards", "units:5")}")
+    .starts_with("2: a chart has only one line of units")
+  expect read("c", "units: km\nUnits\n1 units: km").towns == ["Units", "units: km"]
+  expect read("c", "units: km\n\"units:\" km").towns == ["units: km"]
+}
+
 test "other mistakes are named" {
   expect refusal("# nothing") == "0: the chart is empty"
   expect refusal("units: km") == "0: the chart has no towns"

@@ -41,6 +41,14 @@ test "a triangle reads back with the same towns and figures" (shape: Shape, unit
   }
 }
 
+test "a name that begins like a line of units is quoted, and reads back, in any row" {
+  name = each("units:", "Units: km", "UNITS:km")
+  var names: List<Text> = ["Ayr", "Cork"]
+  names.insert(each(0..=2), name)
+  text = draw(names, :km, each(Shape.all), (_, _) => Cell { number: "7" })
+  expect text.contains("\"{name}\"") and charts.read("c", text).towns == names
+}
+
 test "every short name of awkward characters reads back" {
   keys = ["", " ", "a", "1", "１", "#", "~", "-", "—", "?", "!", "."]
   shape = each(Shape.all)
