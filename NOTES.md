@@ -37,7 +37,8 @@ None.
   and 1.204 are refused. `?`, and `~` with or without a number, are gaps, like any run of dashes.
 - Dashes between two words of a name are part of it, just as they were typed.
 - A figure above 99,999.9 is refused even in a triangle that the program printed.
-- A chart has to state its units, and can't list a town twice.
+- A chart has to state its units, and can't list a town twice. A name that begins with `units:` is
+  always printed in quotes, though it only needs them at the start of a line.
 - Files are UTF-8. Any of Unicode's line endings, such as a lone CR or a form feed, ends a line.
 - A name with a digit needs quotes, unless it's one word that doesn't begin like a figure, as A1 is.
 - A comment that follows a word is refused if its first `#` has a digit, of any script, straight

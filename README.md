@@ -23,6 +23,9 @@ Write `-` for a missing entry, or any word made only of `-`, `–` and `—`, su
 needn't line up, and `#` begins a comment. Put quotes around a name that has a number or a `#` in
 it, such as `"29 Palms"`. An itinerary has one town on each line.
 
+A chart has one line of units. Any later line that begins with `units:`, in capitals or not, is
+refused, unless that's in quotes.
+
 In a chart or an itinerary, a comment that follows a word can't have a digit straight after its `#`.
 So `Camp #1` is refused: write `"Camp #1"` for a name, or `Camp # 1` for a comment. Only a digit is
 caught, so `Camp #A` is still "Camp".

@@ -125,6 +125,8 @@ fn read_unit(heading: Line) -> Unit {
   }
 }
 
+fn is_like_units(text: Str) -> Bool { text.lower_ascii().starts_with("units:") }
+
 // An estimate from an earlier run is a gap, so that it can never come back as a known entry.
 fn is_gap(text: Str) -> Bool {
   // The claims that no figure is lost let off whatever is a gap, so a figure must never be one.
@@ -160,6 +162,7 @@ fn is_cell(word: Word) -> Bool {
 // Puts quotes around a town's name if it wouldn't read back without them.
 pub fn written_name(name: Str) -> Text {
   needs_quotes = name.has('#')
+    or is_like_units(name)
     or (name.has(' ') and has_digit(name))
     or name.words().any(word => is_gap(word) or is_like_figure(word))
   if needs_quotes { "\"{name}\"" } else { name }
@@ -182,6 +185,11 @@ fn read_row(line: Line) -> Row {
   claim if succeeds { result.line == line.number and is_split(line.words, result) }
 
   words = line.words
+  if words is [start, ..] and not start.is_quoted and is_like_units(start.text) {
+    message = "a chart has only one line of units. If this is a town, put its name in quotes"
+    fail Mistake { line: line.number, message }
+  }
+
   (some(first), some(last)) = (
     words.find_where(word => not is_cell(word)),
     words.find_last_where(word => not is_cell(word)),
