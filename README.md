@@ -188,6 +188,7 @@ split into words, and end before the answers are laid out on the page.
 These are only tested:
 - Reading a chart: splitting it into lines, comments and words, reading its units and its figures,
   telling figures, gaps and names apart, spotting a digit in a name, and accepting every good chart.
+  That includes refusing `Camp #1`, an extra `--` and a second line of units.
 - Which names look alike. Which are the same town is left to Unicode's rules for case.
 - Reading an itinerary's stops, and which are booked.
 - Reading the options, and handing them and the charts, in order, to the proved steps.
@@ -195,8 +196,8 @@ These are only tested:
   proved that a disagreement is found, but only tested that you're shown both charts.
 - Printing: which towns are shown, and putting each leg, cell and mark beside the right names. The
   digits of a length are tested too, though rounding is proved to give the nearest tenth.
-- The other words: the towns that an estimate is said to go through, the remark on the Total row,
-  a plan's first line with its total as listed, and the lines of a note on spellings.
+- The other words: the towns that an estimate or a note is said to go through, the remark on the
+  Total row, a plan's first line with its total as listed, and the lines of a note on spellings.
 - That `check` gives the same notes on spellings, that a printed triangle reads back, and the exit
   codes.
 - That `--brief` changes nothing but the notes, that it keeps those on charts that disagree, and

@@ -1,5 +1,8 @@
 # Reviews
 
+The owner has since decided all the cases below. A ticket changed the first review's case 1 and the
+`--` in its case 7, and the second review's cases 2, 3 and 5. The others stay as they are.
+
 ## 2027-01-07, at db51ed7: no bug found
 ### What was tried, on the built program
 - 1,500 random sets of charts, with both shapes, both units, gaps and many ties, against a separate
