@@ -17,74 +17,58 @@ None.
    shifted. The limit is a slip that can't be told from a good row, since names don't all need
    quotes. `7 100 Mile House` with a figure left out is read as two figures and "Mile House", and
    `Ayr10 20 30`, `5 miles Bath` and `5 n/a Bath` as rows for "Ayr10", "miles Bath" and "n/a Bath".
-8. An estimate or a total has the marks of all the entries that it's made from, and no others.
+8. An estimate or a total has the marks of all the entries that it's made from, and no others. An
+   entry that's marked in a chart is never shown without a `?`, nor is anything that's made from it.
 9. If `check` would point out two spellings, then `merge`, `tour` and `plan` on the same charts do
    too.
-10. A warning about spellings never changes a distance, and never stops a printed triangle from
-    being read back.
+10. No flag, no warning about spellings and no `--brief` ever changes a distance. Nor does `--brief`
+    change a mark, the order of our stops or the exit code.
 11. A plan has all of our stops and no others. A fixed stop never moves, and no stop moves past one.
 12. No allowed order is better than the one that we're given.
 13. A plan's legs, total, marks and notes are just those that `tour` gives for the same order.
-14. `--brief` never changes a distance, a mark, the order of our stops or the exit code.
-15. A brief triangle reads back as the same chart as the full one does.
-16. An entry that's marked in a chart is never shown without a `?`, nor is an estimate or a total
-    that's made from it.
-17. A flag never changes a distance.
-18. A printed triangle reads back, with the same towns and figures.
+14. A printed triangle reads back with the same towns and figures, even if it warns of spellings. A
+    brief one reads back as the same chart as the full one does.
 
 ## Other rules
-- A figure is from 0.1 to 99,999.9, with at most one decimal place. 1,204 is accepted, while 0, 12,5
-  and 1.204 are refused. `?`, and `~` with or without a number, are gaps, like any run of dashes.
-- Dashes between two words of a name are part of it, just as they were typed.
-- A figure above 99,999.9 is refused even in a triangle that the program printed.
-- A chart has to state its units, and can't list a town twice. A name that begins with `units:` is
-  always printed in quotes, though it only needs them at the start of a line.
+### Reading
 - Files are UTF-8. Any of Unicode's line endings, such as a lone CR or a form feed, ends a line.
-- A name with a digit needs quotes, unless it's one word that doesn't begin like a figure, as A1 is.
-- A comment that follows a word is refused if its first `#` has a digit, of any script, straight
-  after it. That goes for any word, even a figure, the units or a name in quotes.
+- A figure is from 0.1 to 99,999.9, with at most one decimal place, even in a triangle that the
+  program printed. 1,204 is accepted, while 0, 12,5 and 1.204 are refused.
+- A lone `?` or `~` is a gap, and so is a marked estimate such as `~47?`.
+- A chart that doesn't state its units, or that lists a town twice, is refused.
+- A name with a digit needs no quotes if it's one word that doesn't begin like a figure, as A1 is.
+  Nor does a name with dashes between its words.
+- The digit that's refused after a comment's first `#` can be of any script. The word before it can
+  be a figure, the units or a name in quotes.
 - Names match whatever their case and the width of their spaces, and are printed as they were first
-  spelled. Names that differ in accents, punctuation or a missing space are different towns.
-- Each group of such names gets a note of two lines, the same and in the same order from every
-  command. In `merge`, `tour` and `plan` these notes are the very last lines, each with `# ` before
-  it and no blank line between them, and they change no mark or exit code.
-- `tour` and `plan` give every such group in the charts, even one that has none of their stops. If
-  they refuse the itinerary, they print only the reason.
-- Where charts differ, the one that's named first wins.
-- Unless they're chosen, the tolerance is 5% and the margin is 20%.
+  spelled. One that begins with `units:` is printed in quotes wherever it is in its row.
+- Converted figures stay rounded when a printed triangle is read back, so keep the original charts.
+
+### Notes
 - A percentage is of the shorter distance. A difference of exactly the tolerance or margin passes.
-- Every chart's figure is checked against third towns. A pair is marked `?` even if the long figure
-  is one that an earlier chart overrides.
-- The way through a third town uses only the figures that are in use. So a chart with 58, 58 and 140
-  is flagged by itself, but not after one that gives 60 and 60.
-- An entry with no third town is compared with the shortest chain by its figure in use alone. Its
-  note names the chain's towns and cites each link, in order. Any shortest chain will do.
-- A marked figure puts its entry in doubt even if an earlier chart overrides it. Unless the entry
-  has another `?` note, it gets "marked as in doubt in the chart", with a line for each marked
-  figure. Entries with only that note are listed after the other entries.
-- A note cites a figure without its mark.
-- A flagged entry is still known, and is used in totals and chains with its mark.
-- An entry "may be too short" if it's in the best shortcut for two or more flagged pairs. Only
-  ways through a third town count, and not longer chains.
+- An entry's notes are printed together. The entries that charts disagree on come first, then those
+  that may be too short, then those that are too long, and last those that are only marked.
+- A note on a chain names its towns and cites each link, in order. Any shortest chain will do.
+- A marked entry that has no other `?` note gets "marked as in doubt in the chart", with a line for
+  each marked figure. Every note cites a figure without its mark.
+- The notes on spellings are the same, and in the same order, from every command. Under a triangle
+  they come after all the other notes, with no blank line between them.
+- The notes that `--brief` keeps have no heading. An entry that's marked `!?` keeps just its `!`
+  note, and the `?` mark alone is the flag that rule 5 asks for.
+
+### Tours and plans
+- A tour needs two stops, and returns home only if the itinerary says so. A stop that no chart has
+  is refused. An itinerary of `-` is standard input.
+- If `tour` or `plan` refuses the itinerary, it prints only the reason.
+- A `*` books a stop only if it's the first word of a line and a name follows. So `*Ayr` and a lone
+  `*` are names. A quote ends a word as a space does, so `*"29 Palms"` is booked.
 - A total is rounded once, so it may differ slightly from the sum of the printed legs.
-- A tour returns home only if the itinerary says so. A town on two lines in a row is one stop, and
-  a tour needs two. A stop that no chart has is refused. An itinerary of `-` is standard input.
-- A `*` books a stop if it's the first word of any of the stop's lines, outside quotes, and a name
-  follows. So `*Ayr`, `"* Ayr"` and a lone `*` are names. A quote ends a word as a space does, so
-  `*"29 Palms"` is booked.
-- `--longest` is a distance above 0, and every command refuses any other. A leg is over it by its
-  exact length, even if the two print alike. A leg of exactly the limit, or with no distance, isn't
-  over. `over 150 mi` ends the leg's row, after `; ` if it's an estimate, and never the Total row.
-- A plan compares exact lengths, and takes an estimate or an entry in doubt as `tour` gives it.
+- `--longest` is a distance above 0, and every command refuses any other. A leg with no distance is
+  never over it. `over 150 mi` ends the leg's row, after `; ` if it's an estimate, and never the
+  Total row.
+- A tour's triangle has each stop once, in order of first visit. Of the entries in doubt, it cites
+  only those behind it.
 - `plan` refuses more than 16 stops between two fixed ones even if they're already in the best
   order, and names the first such two.
 - A plan begins with "The order as listed is already the best." or "Reordered. Total as listed: "
   and that total's amount and marks, as in `~612 mi !?` or `unknown !`. Then comes a blank line.
-- A tour's triangle has each stop once, in order of first visit. Of the entries in doubt, it cites
-  only those behind it.
-- With `--brief`, the only lines after the triangle are the `!` notes that it would have anyway, and
-  then the notes on spellings. They have no heading. An entry that's marked `!?` keeps just its `!`
-  note, and the `?` mark alone is the flag that rule 5 asks for.
-- When a printed triangle is read back, a figure's `!` becomes a `?`, an estimate such as `~47` or
-  `~47?` is a gap, even if it was typed, and converted figures stay rounded, so keep the original
-  charts.
