@@ -2,6 +2,7 @@
 import random
 import server/scenarios { CommandResult, run_command, start_command, write_file }
 import ./model { Answers, Case, Night, Nights, Printed, Town, Towns }
+import ./samples { road_chart }
 
 const north = "units: miles\nAyr\n10 Bath\n25 20 Cork\n"
 const south = "units: km\nCork 16.1\nDover\n"
@@ -768,9 +769,7 @@ test "a plan compares exact lengths, and not rounded ones" with scenarios {
 test "a plan with 17 stops between two fixed ones is refused" with scenarios {
   with_tool(() => {
     towns = "ABCDEFGHIJKLMNOPQRS".char_list().map(letter => "{letter}ton")
-    var road = "units: km\nAton\n"
-    for row in 1..towns.size { road.add("{"- ".repeat(row - 1)}10 {towns[row]}\n") }
-    write_file("road.txt", road)
+    write_file("road.txt", road_chart(towns, 10))
     reason = "-: there are 17 stops between Aton and Ston, and a plan can reorder at most 16 in a "
       + "row. A * and a space before a stop's name would split them"
     expect run_command("plan - road.txt", input: towns.join("\n")) == refused(reason)

@@ -1,11 +1,7 @@
-import ./samples { atlas_of }
+import ./samples { atlas_of, numbered_towns, road_chart }
 
 // T0 to T19 are along one road, 1 km apart.
-fn road() -> Atlas {
-  var text = "units: km\nT0\n"
-  for town in 1..20 { text.add("{"- ".repeat(town - 1)}1 T{town}\n") }
-  atlas_of([text])
-}
+fn road() -> Atlas { atlas_of([road_chart(numbered_towns(20), 1)]) }
 
 // Stops are given by number, and each has a * before it if it's booked.
 fn planned(atlas: Atlas, listed: Str, longest: LegLimit? = none) -> Text {

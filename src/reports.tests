@@ -1,25 +1,11 @@
 import tasks
 import ./findings { Findings, Limits }
-import ./samples { atlas_of }
+import ./samples { atlas_of, numbered_towns, road_chart, sparse_chart }
 
 const town_count = 400
 
 // The triangle has 80,000 cells, which need far less than this. All their chains would need more.
 const limits = tasks.Limits { memory: 32 << 20 }
-
-// Its only entries are of 1 km, between the towns that `is_joined` picks, given the lower first.
-fn sparse_atlas(is_joined: fn(Int, Int) -> Bool) -> Atlas {
-  var text = "units: km\n"
-  for row in 0..town_count {
-    for column in 0..row {
-      text.add(if is_joined(column, row) { "1 " } else { "- " })
-    }
-
-    text.add("T{row}\n")
-  }
-
-  atlas_of([text])
-}
 
 fn notes_on(atlas: Atlas) -> Notes {
   findings = Findings.of(atlas, Limits { tolerance: :percent(50), margin: :percent(200) })
@@ -29,7 +15,7 @@ fn notes_on(atlas: Atlas) -> Notes {
 const style = Style { unit: :km, shape: :lower }
 
 test "towns along one road are merged in little memory" {
-  atlas = sparse_atlas((a, b) => b == a + 1)
+  atlas = atlas_of([road_chart(numbered_towns(town_count), 1)])
   notes = notes_on(atlas)
   text = tasks.isolated(limits, () => merged(atlas, notes, style).text)
   expect text.lines()[town_count].starts_with("~399  ~398  ~397")
@@ -49,7 +35,7 @@ fn Layout.joins(self, a: Int, b: Int) -> Bool {
 
 test "a triangle's memory depends on its cells, however long its chains are" {
   layout = each(Layout.all)
-  atlas = sparse_atlas((a, b) => layout.joins(a, b))
+  atlas = atlas_of([sparse_chart(numbered_towns(town_count), 1, (a, b) => layout.joins(a, b))])
   notes = notes_on(atlas)
   stops = List.filled_by(town_count, town => town)
   triangle = tasks.isolated(limits, () => merged(atlas, notes, style).text)
@@ -77,10 +63,8 @@ table Name | written: Str {
 
 // One road, which goes from Ayr through Bath and then through each of these.
 fn road_through(names: [Name]) -> Atlas {
-  towns = ["Ayr", "Bath"] + Set.of(names).keys().map(name => name.written)
-  var text = "units: km\nAyr\n"
-  for row in 1..towns.size { text.add("{"- ".repeat(row - 1)}7 \"{towns[row]}\"\n") }
-  atlas_of([text])
+  towns: List<Text> = ["Ayr", "Bath"]
+  atlas_of([road_chart(towns + Set.of(names).keys().map(name => "{name.written}"), 7)])
 }
 
 // The road has nothing else to doubt, so these are all of the lines before the count.
