@@ -1,4 +1,4 @@
-// A slow, plain model of the spec, for main.tests. It calls nothing of the program's.
+// A slow, plain model of the spec, for comparisons.tests. It calls nothing of the program's.
 import random
 
 // With few towns and few figures, charts overlap, agree and tie often.
