@@ -29,6 +29,11 @@ fn printed(result: CommandResult) -> Printed {
   Printed { exit_code: result.exit_code, lines, notes: notes.sorted() }
 }
 
+// Generated cases are only worth running if what they print keeps showing each of these signs.
+fn expect_reached(seen: Str, signs: [Str]) {
+  for sign in signs { expect seen.count(sign) >= 5 }
+}
+
 test "check reports just what the model does" (case: Case) with scenarios {
   with_tool(() => {
     checked = run_on(case, "check")
@@ -86,8 +91,7 @@ test "check, merge and tour print what the model does, on busy charts" with scen
       seen.add(merged.stdout + toured.stdout)
     }
 
-    // The cases are only worth running if they keep reaching all of these.
-    for sign in [
+    expect_reached(seen, [
       "the charts differ",
       "longer than the",
       "may be too short",
@@ -100,9 +104,7 @@ test "check, merge and tour print what the model does, on busy charts" with scen
       "  over ",
       "no distance, and the rest",
       "are taken as different towns",
-    ] {
-      expect seen.count(sign) >= 5
-    }
+    ])
   })
 }
 
@@ -190,11 +192,9 @@ test "--brief changes only the notes, and keeps the model's, on busy charts" wit
       if not merged.stdout.contains("#") { bare += 1 }
     }
 
-    // The cases are only worth running if they keep reaching all of these.
-    for sign in ["the charts differ", "different towns", "!?", "~", " - ", "Reordered", "over "] {
-      expect seen.count(sign) >= 5
-    }
-
+    expect_reached(seen, [
+      "the charts differ", "different towns", "!?", "~", " - ", "Reordered", "over ",
+    ])
     expect bare >= 5
   })
 }
@@ -236,11 +236,7 @@ test "plan gives the tour of the model's best order, on busy charts" with scenar
       seen.add(checked_plan(case, towns.map(town => Night { town, is_booked: rng.chance(0.1) })))
     }
 
-    // The cases are only worth running if they keep reaching all of these.
-    for sign in ["already the best", "listed: ~", "listed: unknown", " !?\n\n", "  over "] {
-      expect seen.count(sign) >= 5
-    }
-
+    expect_reached(seen, ["already the best", "listed: ~", "listed: unknown", " !?\n\n", "  over "])
     expect seen.count("Reordered") >= 50
   })
 }
