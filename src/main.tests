@@ -21,6 +21,7 @@ const scotland = """
   123 97 94 - 110 45 Oban
 
   """
+const miscopied = scotland.replace("113", "312")  // That's from Perth to Inverness.
 const borders = "units: km\nGlasgow\n86 Edinburgh\n155 160 Carlisle\n"
 
 pub fn with_tool(scene: fn()) {
@@ -33,6 +34,7 @@ pub fn with_tool(scene: fn()) {
     ("swiss", swiss),
     ("german", german),
     ("scotland.txt", scotland),
+    ("miscopied.txt", miscopied),
     ("borders.txt", borders),
   ]
   scenarios.run(main, autostart: false, files: files.map(x => (x.0, x.1.bytes)), scene)
@@ -795,17 +797,6 @@ test "a plan is refused just as a tour is" with scenarios {
   })
 }
 
-const highlands = """
-  units: miles
-  Aberdeen
-  127 Edinburgh
-  147 47 Glasgow
-  104 156 169 Inverness
-  87 44 59 312 Perth
-  - 132 108 65 103 Fort William
-
-  """
-
 test "a brief merge ends at the triangle's last row" with scenarios {
   with_tool(() => {
     write_file("west.txt", "units: miles\nAyr\n37 Glasgow\n- 59 Perth\n- - - Lerwick\n")
@@ -848,23 +839,22 @@ test "a triangle that has no notes loses nothing by being brief" with scenarios 
 
 test "a brief tour keeps the marks and words of its legs, and its exit code" with scenarios {
   with_tool(() => {
-    write_file("north.txt", highlands)
     stdout = """
-      Perth to Aberdeen            87 mi
+      Perth to Aberdeen            86 mi
       Aberdeen to Fort William   ~169 mi  estimate, through Inverness; over 150 mi
       Fort William to Inverness    65 mi
       Inverness to Perth          312 mi  ? over 150 mi
-      Total                      ~633 mi  ? 1 leg is estimated
+      Total                      ~632 mi  ? 1 leg is estimated
 
       units: miles
       Perth
-        87   Aberdeen
+        86   Aberdeen
        103   ~169   Fort William
        312?   104     65   Inverness
 
       """
     input = "Perth\nAberdeen\nFort William\nInverness\nPerth\n"
-    expect run_command("tour - north.txt --brief --longest 150mi", input: input)
+    expect run_command("tour - miscopied.txt --brief --longest 150mi", input: input)
       == CommandResult { exit_code: 1, stdout }
   })
 }
@@ -890,48 +880,46 @@ test "a brief tour keeps a leg that begins with #" with scenarios {
 
 test "a brief plan keeps its first line" with scenarios {
   with_tool(() => {
-    write_file("north.txt", highlands)
     write_file(
       "trip.txt",
       "Edinburgh\nInverness\nGlasgow\nFort William\n* Aberdeen\nPerth\nEdinburgh\n",
     )
     stdout = """
-      Reordered. Total as listed: ~733 mi
+      Reordered. Total as listed: ~734 mi
 
       Edinburgh to Glasgow        47 mi
       Glasgow to Fort William    108 mi
       Fort William to Inverness   65 mi
       Inverness to Aberdeen      104 mi
-      Aberdeen to Perth           87 mi
+      Aberdeen to Perth           86 mi
       Perth to Edinburgh          44 mi
-      Total                      455 mi
+      Total                      454 mi
 
       units: miles
       Edinburgh
         47   Glasgow
        132    108   Fort William
-       156    169     65   Inverness
+       157    170     65   Inverness
        127    147   ~169    104   Aberdeen
-        44     59    103    312?    87   Perth
+        44     62    103    312?    86   Perth
 
       """
-    expect run_command("plan trip.txt north.txt --brief") == CommandResult { stdout }
+    expect run_command("plan trip.txt miscopied.txt --brief") == CommandResult { stdout }
   })
 }
 
 test "check accepts --brief, and prints all of its notes" with scenarios {
   with_tool(() => {
-    write_file("north.txt", highlands)
     stdout = """
-      ? Inverness to Perth: more than 20% longer than the 168 mi through Fort William
-          312 mi in north.txt line 6
-          Inverness to Fort William is 65 mi in north.txt line 7
-          Fort William to Perth is 103 mi in north.txt line 7
+      ? Perth to Inverness: more than 20% longer than the 168 mi through Fort William
+          312 mi in miscopied.txt line 6
+          Perth to Fort William is 103 mi in miscopied.txt line 7
+          Fort William to Inverness is 65 mi in miscopied.txt line 7
 
-      Checked 14 distances among 6 towns: 1 to look up again.
+      Checked 19 distances among 7 towns: 1 to look up again.
 
       """
-    expect run_command("check north.txt --brief") == CommandResult { exit_code: 1, stdout }
+    expect run_command("check miscopied.txt --brief") == CommandResult { exit_code: 1, stdout }
   })
 }
 
