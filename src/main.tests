@@ -44,46 +44,6 @@ pub fn refused(message: Str) -> CommandResult {
   CommandResult { exit_code: 2, stderr: "mileage: {message}\n" }
 }
 
-test "merge prints one triangle, in the first chart's units" with scenarios {
-  with_tool(() => {
-    expect run_command("merge north south") == CommandResult {
-      stdout: """
-        units: miles
-        Ayr
-         10  Bath
-         25   20  Cork
-        ~35  ~30   10  Dover
-        # ~ is an estimate, by the shortest chain of known entries.
-
-        """,
-    }
-  })
-}
-
-test "the units and the shape can be chosen" with scenarios {
-  with_tool(() => {
-    expect run_command("merge south island --units miles --shape upper") == CommandResult {
-      stdout: """
-        units: miles
-        Cork   10    -    -
-            Dover    -    -
-                   Uig  3.1
-                       Wick
-        # - means that no chain of known entries joins the two towns.
-
-        """,
-    }
-  })
-}
-
-test "a merged chart reads back, and its estimates are still estimates" with scenarios {
-  with_tool(() => {
-    merged = run_command("merge north south").stdout
-    write_file("merged", merged)
-    expect run_command("merge merged") == CommandResult { stdout: merged }
-  })
-}
-
 test "a merged chart's marks come back as ?, even if nothing else is wrong" with scenarios {
   with_tool(() => {
     write_file("merged", run_command("merge slip rival").stdout)
@@ -181,61 +141,6 @@ test "a figure above 99,999.9 is refused, even in a merged chart" with scenarios
     write_file("merged", run_command("merge far --units km").stdout)
     result = run_command("merge merged")
     expect result.exit_code == 2 and result.stderr.contains(`"100001.4" isn't a distance`)
-  })
-}
-
-test "check passes charts that agree" with scenarios {
-  with_tool(() => {
-    expect run_command("check north south")
-      == CommandResult { stdout: "Checked 4 distances among 4 towns: none is in doubt.\n" }
-  })
-}
-
-test "check cites both charts of a disagreement, and all sides of a shortcut" with scenarios {
-  with_tool(() => {
-    stdout = """
-      ! Ayr to Bath: the charts differ by more than 5%
-          10 mi in slip line 3, which is used
-          19 km (11.8 mi) in rival line 2
-
-      ? Ayr to Cork: more than 20% longer than the 30 mi through Bath
-          52 mi in slip line 4
-          Ayr to Bath is 10 mi in slip line 3
-          Bath to Cork is 20 mi in slip line 4
-
-      Checked 3 distances among 3 towns: 2 to look up again.
-
-      """
-    expect run_command("check slip rival") == CommandResult { exit_code: 1, stdout }
-  })
-}
-
-test "an entry that's much longer than a chain of three is flagged, and still used" with scenarios {
-  with_tool(() => {
-    write_file("ring.txt", "units: miles\nAyr\n10 Bath\n- 10 Cork\n900 - 10 Deal\n")
-    stdout = """
-      ? Ayr to Deal: more than 20% longer than the 30 mi through Bath, Cork
-          900 mi in ring.txt line 5
-          Ayr to Bath is 10 mi in ring.txt line 3
-          Bath to Cork is 10 mi in ring.txt line 4
-          Cork to Deal is 10 mi in ring.txt line 5
-
-      Checked 4 distances among 4 towns: 1 to look up again.
-
-      """
-    expect run_command("check ring.txt") == CommandResult { exit_code: 1, stdout }
-    expect run_command("tour - ring.txt", input: "Deal\nAyr").stdout
-      .starts_with("Deal to Ayr  900 mi  ?\n")
-  })
-}
-
-test "a figure that has lost a digit is named first, and marked in a tour" with scenarios {
-  with_tool(() => {
-    write_file("short", "units: km\nA\n100 B\n200 10 C\n300 200 100 D")
-    stdout = run_command("check short").stdout
-    expect stdout.starts_with("? B to C: may be too short, as it makes 2 others look too long\n")
-    expect stdout.ends_with("3 to look up again.\n")
-    expect run_command("tour - short", input: "B\nC").stdout.starts_with("B to C  10 km  ?\n")
   })
 }
 
@@ -375,18 +280,6 @@ test "names that differ only in case are one town, and get no warning" with scen
   })
 }
 
-test "the tolerance and the margin can be chosen" with scenarios {
-  with_tool(() => {
-    expect run_command("check north rival --tolerance 18%").exit_code == 1
-    expect run_command("check north rival --tolerance 18.1%").exit_code == 0
-    expect run_command("check north rival --tolerance 2.9km").exit_code == 1
-    expect run_command("check north rival --tolerance 3km").exit_code == 0
-    expect run_command("check slip --margin 21.9mi").exit_code == 1
-    expect run_command("check slip --margin 22mi").exit_code == 0
-    expect run_command("check north --tolerance 5").exit_code == 2
-  })
-}
-
 test "a doubtful entry is marked in a triangle, and so is an estimate that uses it" with scenarios {
   with_tool(() => {
     stdout = """
@@ -447,26 +340,6 @@ test "a total has the marks of every leg" with scenarios {
   })
 }
 
-test "a tour has its legs, its total and a triangle of just its stops" with scenarios {
-  with_tool(() => {
-    write_file("trip", "Dover\nAyr\nCork\nDover\n")
-    stdout = """
-      Dover to Ayr   ~35 mi  estimate, through Cork
-      Ayr to Cork     25 mi
-      Cork to Dover   10 mi
-      Total          ~70 mi  1 leg is estimated
-
-      units: miles
-      Dover
-      ~35  Ayr
-       10   25  Cork
-      # ~ is an estimate, by the shortest chain of known entries.
-
-      """
-    expect run_command("tour trip north south") == CommandResult { stdout }
-  })
-}
-
 test "a tour cites the doubts that its stops depend on, and no others" with scenarios {
   with_tool(() => {
     stdout = """
@@ -484,92 +357,6 @@ test "a tour cites the doubts that its stops depend on, and no others" with scen
 
       """
     expect run_command("tour - slip rival south", input: "Dover\nAyr") == CommandResult { stdout }
-  })
-}
-
-test "a tour with a leg that has no distance gets no total" with scenarios {
-  with_tool(() => {
-    stdout = """
-      Ayr to Bath    10 mi
-      Bath to Uig        -  no chain of known entries
-      Total        unknown  1 leg has no distance, and the rest come to 10 mi
-
-      units: miles
-      Ayr
-      10  Bath
-       -   -  Uig
-      # - means that no chain of known entries joins the two towns.
-
-      """
-    expect run_command("tour - north island", input: "Ayr\nBath\nUig")
-      == CommandResult { exit_code: 1, stdout }
-  })
-}
-
-test "a total is rounded once, so errors don't build up over the legs" with scenarios {
-  with_tool(() => {
-    result = run_command("tour - island --units miles", input: "Uig\nWick\n".repeat(50))
-    expect result.stdout.contains("Total        307.6 mi\n")  // 99 times 3.1 would be 306.9.
-  })
-}
-
-test "a tour ignores the * of a booked stop" with scenarios {
-  with_tool(() => {
-    expect run_command("tour - north", input: "* Ayr\nCork\n* Cork\nBath")
-      == run_command("tour - north", input: "Ayr\nCork\nBath")
-    expect run_command("tour - north", input: "Ayr\n* York")
-      == refused(`- line 2: no chart has "York"`)
-  })
-}
-
-test "a leg that's over the longest says so, in the units being printed" with scenarios {
-  with_tool(() => {
-    stdout = """
-      Glasgow to Edinburgh    75.6 km  ! over 70.8 km
-      Edinburgh to Perth      70.8 km
-      Perth to Aberdeen      138.4 km  over 70.8 km
-      Aberdeen to Oban      ~289.7 km  estimate, through Perth; over 70.8 km
-      Oban to Perth          151.3 km  over 70.8 km
-      Total                 ~725.8 km  ! 1 leg is estimated
-
-      units: km
-      Glasgow
-        75.6!  Edinburgh
-        99.8     70.8   Perth
-       236.6    204.4    138.4   Aberdeen
-       156.1    197.9    151.3   ~289.7   Oban
-      # ~ is an estimate, by the shortest chain of known entries.
-      # A marked distance rests on an entry that's in doubt:
-      # ! Edinburgh to Glasgow: the charts differ by more than 5%
-      #     47 mi (75.6 km) in scotland.txt line 3, which is used
-      #     86 km in borders.txt line 3
-
-      """
-    input = "Glasgow\n* Edinburgh\nPerth\nAberdeen\nOban\nPerth\n"
-    expect run_command("tour - scotland.txt borders.txt --longest 44mi --units km", input: input)
-      == CommandResult { exit_code: 1, stdout }
-  })
-}
-
-test "a leg is over by its exact length, and never if it has no distance" with scenarios {
-  with_tool(() => {
-    input = "Cork\nDover"  // 16.1 km is 10.004 miles.
-    expect run_command("tour - south --longest 16.1km", input: input)
-      == run_command("tour - south", input: input)
-    over = run_command("tour - south --longest 10mi", input: input)
-    expect over.exit_code == 1 and over.stdout.starts_with("Cork to Dover  16.1 km  over 16.1 km\n")
-    expect run_command("tour - north island --longest 0.1km", input: "Ayr\nUig")
-      == run_command("tour - north island", input: "Ayr\nUig")
-  })
-}
-
-test "the longest leg changes nothing in check or merge, and has to be a distance" with scenarios {
-  with_tool(() => {
-    command = each("check slip south", "merge slip south")
-    expect run_command("{command} --longest 1mi") == run_command(command)
-    result = run_command("{command} --longest {each("5%", "0mi", "0")}")
-    expect result.exit_code == 2 and result.stdout == ""
-    expect result.stderr.contains("has to be a distance above 0")
   })
 }
 
@@ -1032,29 +819,6 @@ test "a second line of units is refused" with scenarios {
     write_file("twice.txt", "units: miles\nUnits: km\n10 Bath\n")
     reason = "a chart has only one line of units. If this is a town, put its name in quotes"
     expect run_command("check twice.txt") == refused("twice.txt line 2: {reason}")
-  })
-}
-
-test "names that are refused without quotes are allowed in them, and printed in them"
-    with scenarios {
-  with_tool(() => {
-    odd = """
-      units: km
-      "units: km"
-      10 "-- Cork"
-      12 7 "Camp #1" # 2 nights, pitch #14
-      #3 was closed
-
-      """
-    write_file("odd.txt", odd)
-    stdout = """
-      units: km
-      "units: km"
-      10  "-- Cork"
-      12   7  "Camp #1"
-
-      """
-    expect run_command("merge odd.txt") == CommandResult { stdout }
   })
 }
 

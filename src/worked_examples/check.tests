@@ -1,0 +1,70 @@
+// What `check` finds, and how it cites the charts.
+import server/scenarios { CommandResult, run_command, write_file }
+import ../main { with_tool }
+
+test "check passes charts that agree" with scenarios {
+  with_tool(() => {
+    expect run_command("check north south")
+      == CommandResult { stdout: "Checked 4 distances among 4 towns: none is in doubt.\n" }
+  })
+}
+
+test "check cites both charts of a disagreement, and all sides of a shortcut" with scenarios {
+  with_tool(() => {
+    stdout = """
+      ! Ayr to Bath: the charts differ by more than 5%
+          10 mi in slip line 3, which is used
+          19 km (11.8 mi) in rival line 2
+
+      ? Ayr to Cork: more than 20% longer than the 30 mi through Bath
+          52 mi in slip line 4
+          Ayr to Bath is 10 mi in slip line 3
+          Bath to Cork is 20 mi in slip line 4
+
+      Checked 3 distances among 3 towns: 2 to look up again.
+
+      """
+    expect run_command("check slip rival") == CommandResult { exit_code: 1, stdout }
+  })
+}
+
+test "an entry that's much longer than a chain of three is flagged, and still used" with scenarios {
+  with_tool(() => {
+    write_file("ring.txt", "units: miles\nAyr\n10 Bath\n- 10 Cork\n900 - 10 Deal\n")
+    stdout = """
+      ? Ayr to Deal: more than 20% longer than the 30 mi through Bath, Cork
+          900 mi in ring.txt line 5
+          Ayr to Bath is 10 mi in ring.txt line 3
+          Bath to Cork is 10 mi in ring.txt line 4
+          Cork to Deal is 10 mi in ring.txt line 5
+
+      Checked 4 distances among 4 towns: 1 to look up again.
+
+      """
+    expect run_command("check ring.txt") == CommandResult { exit_code: 1, stdout }
+    expect run_command("tour - ring.txt", input: "Deal\nAyr").stdout
+      .starts_with("Deal to Ayr  900 mi  ?\n")
+  })
+}
+
+test "a figure that has lost a digit is named first, and marked in a tour" with scenarios {
+  with_tool(() => {
+    write_file("short", "units: km\nA\n100 B\n200 10 C\n300 200 100 D")
+    stdout = run_command("check short").stdout
+    expect stdout.starts_with("? B to C: may be too short, as it makes 2 others look too long\n")
+    expect stdout.ends_with("3 to look up again.\n")
+    expect run_command("tour - short", input: "B\nC").stdout.starts_with("B to C  10 km  ?\n")
+  })
+}
+
+test "the tolerance and the margin can be chosen" with scenarios {
+  with_tool(() => {
+    expect run_command("check north rival --tolerance 18%").exit_code == 1
+    expect run_command("check north rival --tolerance 18.1%").exit_code == 0
+    expect run_command("check north rival --tolerance 2.9km").exit_code == 1
+    expect run_command("check north rival --tolerance 3km").exit_code == 0
+    expect run_command("check slip --margin 21.9mi").exit_code == 1
+    expect run_command("check slip --margin 22mi").exit_code == 0
+    expect run_command("check north --tolerance 5").exit_code == 2
+  })
+}
