@@ -83,6 +83,29 @@ test "a brief tour keeps a leg that begins with #" with scenarios {
   })
 }
 
+test "a brief tour has both marks of its estimates, and cites only the dispute" with scenarios {
+  with_tool(() => {
+    write_file("a.txt", "units: miles\nAyr\n10 Bath\n- 20 Cork\n- - 30? Deal\n")
+    write_file("b.txt", "units: miles\nAyr\n12 Bath\n")
+    stdout = """
+      Deal to Ayr  ~60 mi  !? estimate, through Cork, Bath
+      Ayr to Cork  ~30 mi  ! estimate, through Bath
+      Total        ~90 mi  !? 2 legs are estimated
+
+      units: miles
+      Deal
+      ~60!?  Ayr
+       30?   ~30!   Cork
+      # ! Ayr to Bath: the charts differ by more than 5%
+      #     10 mi in a.txt line 3, which is used
+      #     12 mi in b.txt line 3
+
+      """
+    expect run_command("tour - a.txt b.txt --brief", input: "Deal\nAyr\nCork\n")
+      == CommandResult { stdout }
+  })
+}
+
 test "a brief plan keeps its first line" with scenarios {
   with_tool(() => {
     write_file(

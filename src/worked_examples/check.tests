@@ -68,3 +68,57 @@ test "the tolerance and the margin can be chosen" with scenarios {
     expect run_command("check north --tolerance 5").exit_code == 2
   })
 }
+
+test "check lists disputes, short entries, long ones, marked ones and then spellings"
+    with scenarios {
+  with_tool(() => {
+    write_file("a.txt", "units: km\nAyr\n100 Bath\n200 10 Cork\n300 200 100 Deal\n")
+    write_file("b.txt", "units: km\nDeal 80?\nÉvian\n")
+    write_file("c.txt", "units: km\nCork\n110 Deal\n- - Evian\n")
+    stdout = """
+      ! Cork to Deal: the charts differ by more than 5%
+          100 km in a.txt line 5, which is used
+          110 km in c.txt line 3
+
+      ? Bath to Cork: may be too short, as it makes 2 others look too long
+          10 km in a.txt line 4
+
+      ? Ayr to Cork: more than 20% longer than the 110 km through Bath
+          200 km in a.txt line 4
+          Ayr to Bath is 100 km in a.txt line 3
+          Bath to Cork is 10 km in a.txt line 4
+
+      ? Bath to Deal: more than 20% longer than the 110 km through Cork
+          200 km in a.txt line 5
+          Bath to Cork is 10 km in a.txt line 4
+          Cork to Deal is 100 km in a.txt line 5
+
+      ? Deal to Évian: marked as in doubt in the chart
+          80 km in b.txt line 2
+
+      ? "Évian" and "Evian" are taken as different towns
+          If they're the same, spell them alike, so that the charts are joined there
+
+      Checked 7 distances among 6 towns: 6 to look up again.
+
+      """
+    expect run_command("check a.txt b.txt c.txt") == CommandResult { exit_code: 1, stdout }
+  })
+}
+
+test "charts may differ by exactly a fixed tolerance, and no more" with scenarios {
+  with_tool(() => {
+    write_file("a.txt", "units: miles\nAyr\n100 Bath\n150 80 Cork\n")
+    write_file("b.txt", "units: miles\nAyr 103 153.1\nBath 80\nCork\n")
+    stdout = """
+      ! Ayr to Cork: the charts differ by more than 3 mi
+          150 mi in a.txt line 4, which is used
+          153.1 mi in b.txt line 2
+
+      Checked 3 distances among 3 towns: 1 to look up again.
+
+      """
+    expect run_command("check a.txt b.txt --tolerance 3mi")
+      == CommandResult { exit_code: 1, stdout }
+  })
+}

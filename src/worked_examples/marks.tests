@@ -82,6 +82,26 @@ test "a tour cites the doubts that its stops depend on, and no others" with scen
   })
 }
 
+test "an entry is marked for a figure that's too long, even one that isn't used" with scenarios {
+  with_tool(() => {
+    write_file("a.txt", "units: miles\nAyr\n40 Bath\n120 40 Cork\n")
+    write_file("b.txt", "units: km\nAyr\n200 Cork\n")
+    stdout = """
+      units: miles
+      Ayr
+       40   Bath
+      120?   40   Cork
+      # A marked distance rests on an entry that's in doubt:
+      # ? Ayr to Cork: more than 50% longer than the 80 mi through Bath
+      #     200 km (124.3 mi) in b.txt line 3
+      #     Ayr to Bath is 40 mi in a.txt line 3
+      #     Bath to Cork is 40 mi in a.txt line 4
+
+      """
+    expect run_command("merge a.txt b.txt --margin 50%") == CommandResult { stdout }
+  })
+}
+
 test "a merged chart's marks come back as ?, even if nothing else is wrong" with scenarios {
   with_tool(() => {
     write_file("merged", run_command("merge slip rival").stdout)

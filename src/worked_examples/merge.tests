@@ -64,3 +64,20 @@ test "names that are refused without quotes are allowed in them, and printed in 
     expect run_command("merge odd.txt") == CommandResult { stdout }
   })
 }
+
+test "a chart from a Windows editor, with every kind of gap, is printed plainly" with scenarios {
+  with_tool(() => {
+    rows = "Reno\r\n1,204.5\tFort  Bragg\r\n? 300 “29 Palms”\r\n~47? - 20 Indio\r\n"
+    write_file("west.txt", "\u{feff}# page 4\r\nUnits: Kilometres\r\n\r\n{rows}")
+    stdout = """
+      units: km
+      Reno
+       1204.5  Fort Bragg
+      ~1504.5      300  "29 Palms"
+      ~1524.5     ~320       20  Indio
+      # ~ is an estimate, by the shortest chain of known entries.
+
+      """
+    expect run_command("merge west.txt") == CommandResult { stdout }
+  })
+}

@@ -16,6 +16,15 @@ test "a chart that can't be read is named, and nothing is printed" with scenario
   })
 }
 
+test "a row with a figure too few is refused" with scenarios {
+  with_tool(() => {
+    write_file("short.txt", "units: miles\nAyr\n10 Bath\n25 Cork\n40 30 15 Deal\n")
+    reason = `expected 2 distances before "Cork", but found 1 `
+      + "(a lower triangle has one before the name for each town above; write - for a gap)"
+    expect run_command("check short.txt") == refused("short.txt line 4: {reason}")
+  })
+}
+
 test "a figure above 99,999.9 is refused, even in a merged chart" with scenarios {
   with_tool(() => {
     write_file("far", "units: miles\nAyr\n62,138 Bath")
@@ -82,6 +91,14 @@ test "a stop that no chart has is named" with scenarios {
   })
 }
 
+test "a stop that has lost its accent is refused, with the chart's spelling" with scenarios {
+  with_tool(() => {
+    write_file("alps.txt", "units: km\nMunich\n52 Bad Tölz\n")
+    expect run_command("tour - alps.txt", input: "Munich\nbad tolz\n")
+      == refused(`- line 2: no chart has "bad tolz". Did you mean "Bad Tölz"?`)
+  })
+}
+
 test "a tour that's refused prints no warning about spellings" with scenarios {
   with_tool(() => {
     expect run_command("tour - swiss german", input: "Zurich\nYork")
@@ -97,6 +114,17 @@ test "a plan with 17 stops between two fixed ones is refused" with scenarios {
       + "row. A * and a space before a stop's name would split them"
     expect run_command("plan - road.txt", input: towns.join("\n")) == refused(reason)
     expect run_command("tour - road.txt", input: towns.join("\n")).exit_code == 0
+  })
+}
+
+test "a plan with too many stops in a row names its itinerary's file" with scenarios {
+  with_tool(() => {
+    towns = "ABCDEFGHIJKLMNOPQRST".char_list().map(letter => "{letter}ton")
+    write_file("road.txt", road_chart(towns, 10))
+    write_file("ideas.txt", towns.join("\n").replace("Bton", "* Bton"))
+    result = run_command("plan ideas.txt road.txt")
+    expect result.exit_code == 2 and result.stdout == ""
+    expect result.stderr.starts_with("mileage: ideas.txt: there are 17 stops between Bton and Tton")
   })
 }
 
