@@ -2,8 +2,9 @@
 import ./allowances { Allowance }
 import ./atlas { Atlas, Pair, Reading }
 import ./distances { Distance }
-import ./findings { Findings, Suspect }
+import ./findings { Findings }
 import ./lengths { Unit }
+import ./long_entries { LongEntry }
 import ./lookalikes
 
 pub table Doubt | mark: Str {
@@ -33,13 +34,15 @@ spec fn Notes.records(self, entry: Pair, is_disputed: Bool, is_suspect: Bool) ->
 // An entry has a note of each kind just when something of that kind was found about it.
 pub spec fn Notes.are_for(self, findings: Findings) -> Bool {
   every entry: Pair {
-    is_suspect =
-      findings.suspects.has(entry) or findings.shared_steps.has(entry) or findings.marked.has(entry)
+    is_suspect = findings.too_long.has(entry)
+      or findings.maybe_too_short.has(entry)
+      or findings.marked.has(entry)
     @records(entry, findings.disputes.has(entry), is_suspect)
   }
 }
 
 pub fn Notes.of(atlas: Atlas, findings: Findings, unit: Unit) -> Notes {
+  proved require every pair, _ in findings.too_long { atlas.readings.has(pair) }
   claim result.are_for(findings)
 
   var notes = Notes { by_pair: Map() }
@@ -52,26 +55,28 @@ pub fn Notes.of(atlas: Atlas, findings: Findings, unit: Unit) -> Notes {
   }
 
   // These come before the long entries, since mending one of them clears several of those.
-  for pair, count in findings.shared_steps {
+  for pair, count in findings.maybe_too_short {
     invariant every entry: Pair {
-      is_short = findings.shared_steps.has(entry) and not _rest.has(entry)
+      is_short = findings.maybe_too_short.has(entry) and not _rest.has(entry)
       notes.records(entry, findings.disputes.has(entry), is_short)
     }
 
     notes.add(pair, too_short_note(atlas, pair, count, unit))
   }
 
-  for pair, suspect in findings.suspects {
+  // These are in the order of the charts, whether a third town or a chain found them.
+  for pair, _ in atlas.readings {
     invariant every entry: Pair {
-      is_long = findings.suspects.has(entry) and not _rest.has(entry)
+      is_long = findings.too_long.has(entry) and not _rest.has(entry)
       notes.records(
         entry,
         findings.disputes.has(entry),
-        is_long or findings.shared_steps.has(entry),
+        is_long or findings.maybe_too_short.has(entry),
       )
     }
 
-    notes.add(pair, too_long_note(atlas, pair, suspect, findings.limits.margin, unit))
+    long = findings.too_long.get(pair) else continue
+    notes.add(pair, too_long_note(atlas, pair, long, findings.limits.margin, unit))
   }
 
   // A mark doesn't say what's wrong, so it only gets a note if no other ? does.
@@ -81,11 +86,11 @@ pub fn Notes.of(atlas: Atlas, findings: Findings, unit: Unit) -> Notes {
       notes.records(
         entry,
         findings.disputes.has(entry),
-        is_marked or findings.suspects.has(entry) or findings.shared_steps.has(entry),
+        is_marked or findings.too_long.has(entry) or findings.maybe_too_short.has(entry),
       )
     }
 
-    if findings.suspects.has(pair) or findings.shared_steps.has(pair) { continue }
+    if findings.too_long.has(pair) or findings.maybe_too_short.has(pair) { continue }
     notes.add(pair, marked_note(atlas, pair, unit))
   }
 
@@ -164,20 +169,14 @@ fn dispute_note(atlas: Atlas, pair: Pair, tolerance: Allowance, unit: Unit) -> N
   Note { doubt: :disputed, heading, details }
 }
 
-fn too_long_note(
-  atlas: Atlas,
-  pair: Pair,
-  suspect: Suspect,
-  margin: Allowance,
-  unit: Unit,
-) -> Note {
+fn too_long_note(atlas: Atlas, pair: Pair, long: LongEntry, margin: Allowance, unit: Unit) -> Note {
   claim result.doubt == :suspect
 
-  towns = suspect.way.towns
+  towns = long.way.towns
   through = towns[1..towns.size - 1].map(town => atlas.names[town]).join(", ")
   heading = "{pair_name(atlas, pair)}: more than {margin} longer than the "
-    + "{unit.show(suspect.way.length)} through {through}"
-  var details = suspect.readings.map(reading => citation(reading, unit))
+    + "{unit.show(long.way.length)} through {through}"
+  var details = long.readings.map(reading => citation(reading, unit))
   for at in 1..towns.size {
     (from, to) = (towns[at - 1], towns[at])
     used = atlas.readings[Pair.of(from, to)][0]

@@ -122,3 +122,13 @@ test "charts may differ by exactly a fixed tolerance, and no more" with scenario
       == CommandResult { exit_code: 1, stdout }
   })
 }
+
+test "long entries are listed in the charts' order, with a third town or without" with scenarios {
+  with_tool(() => {
+    write_file("ring", "units: km\nP\n10 Q\n- 10 R\n900 - 10 S")
+    write_file("upper", "units: km\nT 10 - 900\nU 10 -\nV 10\nW")
+    lines = run_command("check upper slip ring").stdout.lines()
+    expect lines.filter(line => line.starts_with("?")).map(line => line.cut(':').0)
+      == ["? T to W", "? Ayr to Cork", "? P to S"]
+  })
+}
