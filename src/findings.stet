@@ -7,12 +7,38 @@ import ./roads { Town }
 
 pub data Limits { tolerance: Allowance, margin: Allowance }
 
-pub data Findings {
-  limits: Limits,
-  disputes: Set<Pair>,
-  too_long: Map<Pair, LongEntry>,
-  maybe_too_short: Map<Pair, Int>,  // with how many others each makes look too long
-  marked: Set<Pair>,                // entries that a chart itself marks as in doubt
+pub table Doubt | mark: Str {
+  disputed      | "!"
+  suspect       | "?"
+}
+
+pub type Findings {
+  pub readonly limits: Limits,
+  pub readonly disputes: Set<Pair>,
+  pub readonly too_long: Map<Pair, LongEntry>,
+  pub readonly maybe_too_short: Map<Pair, Int>,  // with how many others each makes look too long
+  pub readonly marked: Set<Pair>,                // entries that a chart itself marks as in doubt
+  pub readonly in_doubt: Set<Pair>,              // all of those, in the order that they're printed
+}
+  claim every entry: Pair {
+    @in_doubt.has(entry) == (@casts(:disputed, entry) or @casts(:suspect, entry))
+  }
+
+// What earns an entry a ! or a ?. The claims on marks and notes go by this, and the code by `has`.
+pub spec fn Findings.casts(self, doubt: Doubt, entry: Pair) -> Bool {
+  match doubt {
+    :disputed => @disputes.has(entry)
+    :suspect => @too_long.has(entry) or @maybe_too_short.has(entry) or @marked.has(entry)
+  }
+}
+
+pub fn Findings.has(self, doubt: Doubt, entry: Pair) -> Bool {
+  claim result == @casts(doubt, entry)
+
+  match doubt {
+    :disputed => @disputes.has(entry)
+    :suspect => @too_long.has(entry) or @maybe_too_short.has(entry) or @marked.has(entry)
+  }
 }
 
 // These are just the doubts that the atlas gives rise to, by these limits.
@@ -40,7 +66,16 @@ pub fn Findings.of(atlas: Atlas, limits: Limits) -> Findings {
   disputes = find_disputes(atlas, limits.tolerance)
   too_long = find_too_long(atlas, limits.margin)
   maybe_too_short = find_maybe_too_short(too_long)
-  Findings { limits, disputes, too_long, maybe_too_short, marked: find_marked(atlas) }
+  marked = find_marked(atlas)
+
+  // A Set keeps each entry where it was first added, so these lines decide the printed order. Short
+  // entries go before long ones, since mending one of them clears several of those. They're in the
+  // order that long entries first use them, and each other kind is in the order of the charts.
+  var in_doubt = copy disputes
+  in_doubt.extend(maybe_too_short.keys())
+  in_doubt.extend(atlas.readings.keys().filter(pair => too_long.has(pair)))
+  in_doubt.add_all(marked)
+  Findings { limits, disputes, too_long, maybe_too_short, marked, in_doubt }
 }
 
 spec fn any_two_disagree(readings: [Reading], tolerance: Allowance) -> Bool {

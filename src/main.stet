@@ -8,7 +8,6 @@ import ./atlas { Atlas }
 import ./charts { Chart, Shape }
 import ./findings { Findings, Limits }
 import ./lengths { Unit }
-import ./notes { Notes }
 import ./reports { Report, Style }
 import ./syntax { Mistake }
 import ./tours
@@ -76,16 +75,15 @@ fn run(options: Options) -> Report {
   unit = options.units else all_charts[0].unit
   style = Style { unit, shape: options.shape, is_brief: options.brief }
   findings = Findings.of(atlas, Limits { tolerance: options.tolerance, margin: options.margin })
-  notes = Notes.of(atlas, findings, style.unit)
   match options.command {
-    :check(_) => reports.check(atlas, notes)
-    :merge(_) => reports.merged(atlas, notes, style)
+    :check(_) => reports.check(atlas, findings, unit)
+    :merge(_) => reports.merged(atlas, findings, style)
     :tour(file, _) => {
       itinerary = load(file.path(), file.text(), text => tours.read_itinerary(atlas, text))
-      reports.tour(atlas, notes, itinerary.stops, options.longest, style)
+      reports.tour(atlas, findings, itinerary.stops, options.longest, style)
     }
     :plan(file, _) => load(file.path(), file.text(), text => {
-      reports.plan(atlas, notes, tours.read_itinerary(atlas, text), options.longest, style)
+      reports.plan(atlas, findings, tours.read_itinerary(atlas, text), options.longest, style)
     })
   }
 }

@@ -4,8 +4,10 @@ import ./allowances { LegLimit }
 import ./atlas { Atlas, Pair }
 import ./charts { Shape }
 import ./distances { Distance, Distances, is_right }
+import ./findings { Findings }
 import ./lengths { Unit }
-import ./notes { Doubt, Note, Notes, are_marks, rests_on, spelling_notes }
+import ./marks
+import ./notes { Note, entry_notes, spelling_notes }
 import ./plans
 import ./roads { Town }
 import ./tours { Itinerary, Leg }
@@ -19,18 +21,20 @@ fn Style.shows(self, note: Note) -> Bool { not @is_brief or note.doubt == :dispu
 pub data Report { text: Text, needs_attention: Bool = false }
 
 // Every likely copying error, and then a count.
-pub fn check(atlas: Atlas, notes: Notes) -> Report {
-  claim if not notes.by_pair.is_empty() { result.needs_attention }
+pub fn check(atlas: Atlas, findings: Findings, unit: Unit) -> Report {
+  claim if not findings.in_doubt.is_empty() { result.needs_attention }
 
   var text = ""
-  for _, pair_notes in notes.by_pair {
-    for note in pair_notes { text.add("{note.lines().join("\n")}\n\n") }
+  for entry in findings.in_doubt {
+    for note in entry_notes(atlas, findings, entry, unit) {
+      text.add("{note.lines().join("\n")}\n\n")
+    }
   }
 
   alike = spelling_notes(atlas)
   for note in alike { text.add("{note.lines().join("\n")}\n\n") }
 
-  doubtful = notes.by_pair.size + alike.size
+  doubtful = findings.in_doubt.size + alike.size
   verdict = if doubtful == 0 { "none is in doubt" } else { "{doubtful} to look up again" }
   text.add("Checked {atlas.readings.size.with_noun("distance", "distances")} among ")
   text.add("{atlas.names.size.with_noun("town", "towns")}: {verdict}.\n")
@@ -38,16 +42,22 @@ pub fn check(atlas: Atlas, notes: Notes) -> Report {
 }
 
 // A triangle of every town.
-pub fn merged(atlas: Atlas, notes: Notes, style: Style) -> Report {
+pub fn merged(atlas: Atlas, findings: Findings, style: Style) -> Report {
   claim result.text.ends_with(as_comments(spelling_notes(atlas)))
   claim not result.needs_attention
 
   towns = List.filled_by(atlas.names.size, town => town)
-  Report { text: chart_of(atlas, notes, towns, Distances.among(atlas.roads, towns), style) }
+  Report { text: chart_of(atlas, findings, towns, Distances.among(atlas.roads, towns), style) }
 }
 
 // The legs, their total, and a triangle of just the stops, in the order of their first visits.
-pub fn tour(atlas: Atlas, notes: Notes, stops: [Town], longest: LegLimit?, style: Style) -> Report {
+pub fn tour(
+  atlas: Atlas,
+  findings: Findings,
+  stops: [Town],
+  longest: LegLimit?,
+  style: Style,
+) -> Report {
   proved require tours.is_tour(stops)
   claim before rows_of(_, _, legs, _, _) { tours.are_legs(atlas.roads, stops, legs) }
   claim any rows_of(_, _, legs, _, _) returned _ {
@@ -59,9 +69,9 @@ pub fn tour(atlas: Atlas, notes: Notes, stops: [Town], longest: LegLimit?, style
   towns = Set.of(stops).keys()
   distances = Distances.among(atlas.roads, towns)
   legs = tours.legs(atlas.roads, stops, distances)
-  rows = rows_of(atlas, notes, legs, longest, style.unit)
+  rows = rows_of(atlas, findings, legs, longest, style.unit)
   var text = unicode.format_table(rows.map(row => row.columns()), [:left, :right])
-  text.add("\n{chart_of(atlas, notes, towns, distances, style)}")
+  text.add("\n{chart_of(atlas, findings, towns, distances, style)}")
   needs_attention = legs.any(leg => leg.distance is :unknown or leg.excess(longest) > 0)
   Report { text, needs_attention }
 }
@@ -69,7 +79,7 @@ pub fn tour(atlas: Atlas, notes: Notes, stops: [Town], longest: LegLimit?, style
 // A line that says whether the stops were reordered, and then the tour of their best order.
 pub fn plan(
   atlas: Atlas,
-  notes: Notes,
+  findings: Findings,
   itinerary: Itinerary,
   longest: LegLimit?,
   style: Style,
@@ -77,8 +87,8 @@ pub fn plan(
   proved require tours.is_tour(itinerary.stops)
   claim fails == plans.has_too_many_free(itinerary)
   claim before tour(_, _, stops, _, _) { plans.is_plan(atlas.roads, itinerary, longest, stops) }
-  claim before tour(its_atlas, its_notes, _, its_longest, its_style) {
-    identical((its_atlas, its_notes, its_longest, its_style), (atlas, notes, longest, style))
+  claim before tour(its_atlas, its_findings, _, its_longest, its_style) {
+    identical((its_atlas, its_findings, its_longest, its_style), (atlas, findings, longest, style))
   }
 
   claim if succeeds {
@@ -96,11 +106,11 @@ pub fn plan(
   heading = if stops == listed {
     "The order as listed is already the best."
   } else {
-    total = total_row(notes, tours.legs(atlas.roads, listed, distances), style.unit)
+    total = total_row(findings, tours.legs(atlas.roads, listed, distances), style.unit)
     "Reordered. Total as listed: {total.amount} {total.marks}".trim_end()
   }
 
-  report = tour(atlas, notes, stops, longest, style)
+  report = tour(atlas, findings, stops, longest, style)
   Report { ..report, text: "{heading}\n\n{report.text}" }
 }
 
@@ -109,26 +119,19 @@ data Row { label: Text, amount: Text, marks: Text, remark: Text }
 
 fn Row.columns(self) -> List<Text> { [@label, @amount, "{@marks} {@remark}".trim()] }
 
-// The distance has a mark for each kind of doubt about any entry that it's made from, and no other.
-spec fn is_marked(notes: Notes, pair: Pair, distance: Distance, marks: Str) -> Bool {
-  are_marks(marks, notes.affect(pair, distance, :disputed), notes.affect(pair, distance, :suspect))
-}
-
-spec fn is_total_marked(notes: Notes, legs: [Leg], marks: Str) -> Bool {
-  are_marks(
-    marks,
-    any leg in legs { notes.affect(leg.pair(), leg.distance, :disputed) },
-    any leg in legs { notes.affect(leg.pair(), leg.distance, :suspect) },
-  )
-}
-
 // A row for each leg, and then one for the total of them all.
-fn rows_of(atlas: Atlas, notes: Notes, legs: [Leg], longest: LegLimit?, unit: Unit) -> List<Row> {
+fn rows_of(
+  atlas: Atlas,
+  findings: Findings,
+  legs: [Leg],
+  longest: LegLimit?,
+  unit: Unit,
+) -> List<Row> {
   claim result.size == legs.size + 1
-  claim every at, leg in legs { result[at] == leg_row(atlas, notes, leg, longest, unit) }
-  claim result[legs.size] == total_row(notes, legs, unit)
+  claim every at, leg in legs { result[at] == leg_row(atlas, findings, leg, longest, unit) }
+  claim result[legs.size] == total_row(findings, legs, unit)
 
-  legs.map(leg => leg_row(atlas, notes, leg, longest, unit)) + [total_row(notes, legs, unit)]
+  legs.map(leg => leg_row(atlas, findings, leg, longest, unit)) + [total_row(findings, legs, unit)]
 }
 
 spec fn is_over(leg: Leg, longest: LegLimit?) -> Bool {
@@ -137,14 +140,14 @@ spec fn is_over(leg: Leg, longest: LegLimit?) -> Bool {
     and length > limit.figure.length()
 }
 
-fn leg_row(atlas: Atlas, notes: Notes, leg: Leg, longest: LegLimit?, unit: Unit) -> Row {
+fn leg_row(atlas: Atlas, findings: Findings, leg: Leg, longest: LegLimit?, unit: Unit) -> Row {
   claim if longest is some(limit) and is_over(leg, limit) {
     result.remark.ends_with("over " + unit.show(limit.figure.length()))
   } else {
     result.remark == explanation(atlas, leg)
   }
 
-  claim is_marked(notes, leg.pair(), leg.distance, result.marks)
+  claim marks.are_for_distance(findings, leg.pair(), leg.distance, result.marks)
   claim if leg.distance is :unknown {
     result.amount == "-"
   } else {
@@ -155,7 +158,7 @@ fn leg_row(atlas: Atlas, notes: Notes, leg: Leg, longest: LegLimit?, unit: Unit)
   Row {
     label: "{atlas.names[leg.from]} to {atlas.names[leg.to]}",
     amount: if leg.distance is :unknown { number } else { "{number} {unit.symbol}" },
-    marks: notes.marks(notes.doubts_behind(leg.pair(), leg.distance)),
+    marks: marks.of_entries(findings, marks.doubts_behind(findings, leg.pair(), leg.distance)),
     remark: remark_on(atlas, leg, longest, unit),
   }
 }
@@ -181,8 +184,8 @@ fn explanation(atlas: Atlas, leg: Leg) -> Text {
   }
 }
 
-fn total_row(notes: Notes, legs: [Leg], unit: Unit) -> Row {
-  claim is_total_marked(notes, legs, result.marks)
+fn total_row(findings: Findings, legs: [Leg], unit: Unit) -> Row {
+  claim marks.are_for_total(findings, legs, result.marks)
 
   // A sum that leaves out a leg is never shown as the total, and an estimated one has a ~.
   claim if legs.any(leg => leg.distance is :unknown) {
@@ -192,58 +195,50 @@ fn total_row(notes: Notes, legs: [Leg], unit: Unit) -> Row {
     result.amount == tilde + unit.show(legs.sum(leg => leg.distance.length() else 0))
   }
 
-  marks = total_marks(notes, legs)
+  total_marks = marks.of_total(findings, legs)
   total = tours.total(legs)
   is_estimate = total.estimated_legs > 0
   sum = "{if is_estimate { "~" } else { "" }}{unit.show(total.length)}"
   if total.unknown_legs > 0 {
     missing = total.unknown_legs.with_noun("leg has", "legs have")
     remark = "{missing} no distance, and the rest come to {sum}"
-    return Row { label: "Total", amount: "unknown", marks, remark }
+    return Row { label: "Total", amount: "unknown", marks: total_marks, remark }
   }
 
   estimated = total.estimated_legs.with_noun("leg is", "legs are")
   remark = if is_estimate { "{estimated} estimated" } else { "" }
-  Row { label: "Total", amount: sum, marks, remark }
-}
-
-fn total_marks(notes: Notes, legs: [Leg]) -> Text {
-  claim is_total_marked(notes, legs, result)
-
-  var doubts = List<Pair>()
-  for at, leg in legs {
-    invariant every doubt: Doubt {
-      (any entry in doubts { notes.has(entry, doubt) })
-        == any done in legs[..at] { notes.affect(done.pair(), done.distance, doubt) }
-    }
-
-    doubts.extend(notes.doubts_behind(leg.pair(), leg.distance))
-  }
-
-  notes.marks(doubts)
+  Row { label: "Total", amount: sum, marks: total_marks, remark }
 }
 
 // Adds the entries that the cell's marks come from to `cited`.
 fn cell_of(
-  notes: Notes,
+  findings: Findings,
   pair: Pair,
   distance: Distance,
   unit: Unit,
   edit cited: Set<Pair>,
 ) -> Cell {
-  claim result.number == distance.text(unit) and is_marked(notes, pair, distance, result.marks)
+  claim result.number == distance.text(unit)
+    and marks.are_for_distance(findings, pair, distance, result.marks)
   claim every entry: Pair {
     cited.has(entry)
-      == ((old cited).has(entry) or (rests_on(pair, distance, entry) and notes.by_pair.has(entry)))
+      == ((old cited).has(entry)
+        or (marks.rests_on(pair, distance, entry) and findings.in_doubt.has(entry)))
   }
 
-  doubts = notes.doubts_behind(pair, distance)
+  doubts = marks.doubts_behind(findings, pair, distance)
   cited.extend(doubts)
-  Cell { number: distance.text(unit), marks: notes.marks(doubts) }
+  Cell { number: distance.text(unit), marks: marks.of_entries(findings, doubts) }
 }
 
 // What follows the triangle is in comments, so that the whole of it can be read as a chart.
-fn chart_of(atlas: Atlas, notes: Notes, towns: [Town], distances: Distances, style: Style) -> Text {
+fn chart_of(
+  atlas: Atlas,
+  findings: Findings,
+  towns: [Town],
+  distances: Distances,
+  style: Style,
+) -> Text {
   proved require distances.are_for(atlas.roads) and distances.cover(atlas.roads, towns)
   proved require towns.all_distinct(town => town)
   claim before cell_of(_, pair, distance, _, _) { is_right(atlas.roads, pair, distance) }
@@ -259,7 +254,7 @@ fn chart_of(atlas: Atlas, notes: Notes, towns: [Town], distances: Distances, sty
       :unknown => has_gap = true
     }
 
-    cell_of(notes, Pair.of(towns[row], towns[column]), distance, style.unit, edit cited)
+    cell_of(findings, Pair.of(towns[row], towns[column]), distance, style.unit, edit cited)
   })
 
   if not style.is_brief {
@@ -276,9 +271,13 @@ fn chart_of(atlas: Atlas, notes: Notes, towns: [Town], distances: Distances, sty
     }
   }
 
-  for pair, pair_notes in notes.by_pair {
-    if cited.has(pair) {
-      text.add(as_comments(pair_notes.filter(note => style.shows(note))))
+  for entry in findings.in_doubt {
+    if cited.has(entry) {
+      text.add(
+        as_comments(
+          entry_notes(atlas, findings, entry, style.unit).filter(note => style.shows(note))
+        )
+      )
     }
   }
 

@@ -1,5 +1,5 @@
 import tasks
-import ./findings { Findings, Limits }
+import ./findings { Limits }
 import ./samples { atlas_of, numbered_towns, road_chart, sparse_chart }
 
 const town_count = 400
@@ -7,17 +7,16 @@ const town_count = 400
 // The triangle has 80,000 cells, which need far less than this. All their chains would need more.
 const limits = tasks.Limits { memory: 32 << 20 }
 
-fn notes_on(atlas: Atlas) -> Notes {
-  findings = Findings.of(atlas, Limits { tolerance: :percent(50), margin: :percent(200) })
-  Notes.of(atlas, findings, :km)
+fn findings_on(atlas: Atlas) -> Findings {
+  Findings.of(atlas, Limits { tolerance: :percent(50), margin: :percent(200) })
 }
 
 const style = Style { unit: :km, shape: :lower }
 
 test "towns along one road are merged in little memory" {
   atlas = atlas_of([road_chart(numbered_towns(town_count), 1)])
-  notes = notes_on(atlas)
-  text = tasks.isolated(limits, () => merged(atlas, notes, style).text)
+  findings = findings_on(atlas)
+  text = tasks.isolated(limits, () => merged(atlas, findings, style).text)
   expect text.lines()[town_count].starts_with("~399  ~398  ~397")
 }
 
@@ -36,12 +35,12 @@ fn Layout.joins(self, a: Int, b: Int) -> Bool {
 test "a triangle's memory depends on its cells, however long its chains are" {
   layout = each(Layout.all)
   atlas = atlas_of([sparse_chart(numbered_towns(town_count), 1, (a, b) => layout.joins(a, b))])
-  notes = notes_on(atlas)
+  findings = findings_on(atlas)
   stops = List.filled_by(town_count, town => town)
-  triangle = tasks.isolated(limits, () => merged(atlas, notes, style).text)
+  triangle = tasks.isolated(limits, () => merged(atlas, findings, style).text)
   expect triangle.lines()[town_count].ends_with("T399")
   expect tasks
-    .isolated(limits, () => tour(atlas, notes, stops, none, style).text)
+    .isolated(limits, () => tour(atlas, findings, stops, none, style).text)
     .ends_with(triangle)
 }
 
@@ -69,16 +68,16 @@ fn road_through(names: [Name]) -> Atlas {
 
 // The road has nothing else to doubt, so these are all of the lines before the count.
 fn warnings_in_check(atlas: Atlas) -> Text {
-  text = check(atlas, notes_on(atlas)).text
+  text = check(atlas, findings_on(atlas), :km).text
   lines = text.lines().filter(line => not line.is_empty())
   lines[..lines.size - 1].map(line => "# {line}\n").join("")
 }
 
 test "merge and tour end with check's warnings, in its order" (names: List<Name>, shape: Shape) {
   atlas = road_through(names)
-  (notes, shaped) = (notes_on(atlas), Style { ..style, shape })
+  (findings, shaped) = (findings_on(atlas), Style { ..style, shape })
   warnings = warnings_in_check(atlas)
-  for report in [merged(atlas, notes, shaped), tour(atlas, notes, [0, 1], none, shaped)] {
+  for report in [merged(atlas, findings, shaped), tour(atlas, findings, [0, 1], none, shaped)] {
     expect report.text.ends_with("\n{warnings}") and not report.needs_attention
     expect not report.text.trim_suffix(warnings).contains("different towns")
   }
@@ -86,12 +85,12 @@ test "merge and tour end with check's warnings, in its order" (names: List<Name>
 
 test "a triangle reads back, whatever names it warns of" (names: List<Name>, shape: Shape) {
   atlas = road_through(names)
-  (notes, shaped) = (notes_on(atlas), Style { ..style, shape })
-  whole = merged(atlas, notes, shaped).text
+  (findings, shaped) = (findings_on(atlas), Style { ..style, shape })
+  whole = merged(atlas, findings, shaped).text
   reread = atlas_of([whole])
-  expect merged(reread, notes_on(reread), shaped).text == whole
+  expect merged(reread, findings_on(reread), shaped).text == whole
 
-  toured = tour(atlas, notes, [0, 1], none, shaped).text
+  toured = tour(atlas, findings, [0, 1], none, shaped).text
   chart = charts.read("c", toured.split_text("\n\n").list()[1])
   expect chart.towns == ["Ayr", "Bath"] and chart.entries.map(entry => entry.figure.tenths) == [70]
 }
