@@ -6,17 +6,26 @@ import ./lengths { Unit }
 import ./long_entries { LongEntry }
 import ./lookalikes
 
-pub data Note { doubt: Doubt, heading: Text, details: List<Text> }
+// What a note is about. A doubt about a spelling isn't about an entry, so it never marks a
+// distance.
+pub type Topic = entry(Doubt) | spelling
+
+pub data Note { topic: Topic, heading: Text, details: List<Text> }
 
 pub fn Note.lines(self) -> List<Text> {
-  ["{@doubt.mark} {@heading}"] + @details.map(detail => "    {detail}")
+  first = match @topic {
+    :entry(doubt) => "{doubt.mark} {@heading}"
+    :spelling => "? {@heading}"
+  }
+
+  [first] + @details.map(detail => "    {detail}")
 }
 
 // The notes on one entry, in the order that they're printed.
 pub fn entry_notes(atlas: Atlas, findings: Findings, pair: Pair, unit: Unit) -> List<Note> {
   // It has a note of each kind just when something of that kind was found about it.
   claim every doubt: Doubt {
-    (any note in result { note.doubt == doubt }) == findings.casts(doubt, pair)
+    (any note in result { note.topic == :entry(doubt) }) == findings.casts(doubt, pair)
   }
 
   var notes = List<Note>()
@@ -33,23 +42,23 @@ pub fn entry_notes(atlas: Atlas, findings: Findings, pair: Pair, unit: Unit) -> 
   }
 
   // A mark doesn't say what's wrong, so it only gets a note if no other ? does.
-  is_explained = notes.any(note => note.doubt == :suspect)
+  is_explained = notes.any(note => note.topic == :entry(:suspect))
   if not is_explained and findings.marked.has(pair) { notes.push(marked_note(atlas, pair, unit)) }
 
   notes
 }
 
 fn dispute_note(atlas: Atlas, pair: Pair, tolerance: Allowance, unit: Unit) -> Note {
-  claim result.doubt == :disputed
+  claim result.topic == :entry(:disputed)
 
   var details = atlas.readings[pair].map(reading => citation(reading, unit))
   details[0].add(", which is used")
   heading = "{pair_name(atlas, pair)}: the charts differ by more than {tolerance}"
-  Note { doubt: :disputed, heading, details }
+  Note { topic: :entry(:disputed), heading, details }
 }
 
 fn too_long_note(atlas: Atlas, pair: Pair, long: LongEntry, margin: Allowance, unit: Unit) -> Note {
-  claim result.doubt == :suspect
+  claim result.topic == :entry(:suspect)
 
   towns = long.way.towns
   through = towns[1..towns.size - 1].map(town => atlas.names[town]).join(", ")
@@ -62,26 +71,25 @@ fn too_long_note(atlas: Atlas, pair: Pair, long: LongEntry, margin: Allowance, u
     details.push("{atlas.names[from]} to {atlas.names[to]} is {citation(used, unit)}")
   }
 
-  Note { doubt: :suspect, heading, details }
+  Note { topic: :entry(:suspect), heading, details }
 }
 
 fn too_short_note(atlas: Atlas, pair: Pair, count: Int, unit: Unit) -> Note {
-  claim result.doubt == :suspect
+  claim result.topic == :entry(:suspect)
 
   heading = "{pair_name(atlas, pair)}: may be too short, as it makes {count} others look too long"
-  Note { doubt: :suspect, heading, details: [citation(atlas.readings[pair][0], unit)] }
+  Note { topic: :entry(:suspect), heading, details: [citation(atlas.readings[pair][0], unit)] }
 }
 
 fn marked_note(atlas: Atlas, pair: Pair, unit: Unit) -> Note {
-  claim result.doubt == :suspect
+  claim result.topic == :entry(:suspect)
 
   heading = "{pair_name(atlas, pair)}: marked as in doubt in the chart"
   marked = atlas.readings[pair].filter(reading => reading.is_marked)
-  Note { doubt: :suspect, heading, details: marked.map(reading => citation(reading, unit)) }
+  Note { topic: :entry(:suspect), heading, details: marked.map(reading => citation(reading, unit)) }
 }
 
-// A note for each group of names that may be one town. These aren't about an entry, so they never
-// mark a distance.
+// A note for each group of names that may be one town.
 pub fn spelling_notes(atlas: Atlas) -> List<Note> {
   claim result.size == lookalikes.groups(atlas.names).size
   claim every at, group in lookalikes.groups(atlas.names) { result[at] == spelling_note(group) }
@@ -92,7 +100,7 @@ pub fn spelling_notes(atlas: Atlas) -> List<Note> {
 fn spelling_note(group: [Text]) -> Note {
   heading = "{group.map(name => "\"{name}\"").join(" and ")} are taken as different towns"
   advice = "If they're the same, spell them alike, so that the charts are joined there"
-  Note { doubt: :suspect, heading, details: [advice] }
+  Note { topic: :spelling, heading, details: [advice] }
 }
 
 fn pair_name(atlas: Atlas, pair: Pair) -> Text {

@@ -7,7 +7,7 @@ import ./distances { Distance, Distances, is_right }
 import ./findings { Findings }
 import ./lengths { Unit }
 import ./marks
-import ./notes { Note, entry_notes, spelling_notes }
+import ./notes { Note, Topic, entry_notes, spelling_notes }
 import ./plans
 import ./roads { Town }
 import ./tours { Itinerary, Leg }
@@ -15,8 +15,13 @@ import ./triangle { Cell }
 
 pub data Style { unit: Unit, shape: Shape, is_brief: Bool = false }
 
-// A ? flags an entry by itself. A ! doesn't give the other chart's figure, so its note stays.
-fn Style.shows(self, note: Note) -> Bool { not @is_brief or note.doubt == :disputed }
+table is_kept_in_brief(topic: Topic) -> Bool {
+  :entry(:suspect)  => false  // A ? flags an entry by itself.
+  :entry(:disputed) => true   // A ! doesn't give the other chart's figure.
+  :spelling         => true   // No mark warns of it.
+}
+
+fn Style.shows(self, note: Note) -> Bool { not @is_brief or is_kept_in_brief(note.topic) }
 
 pub data Report { text: Text, needs_attention: Bool = false }
 
@@ -282,8 +287,7 @@ fn chart_of(
   }
 
   // These cover the whole atlas, since a town that's split in two can lengthen any chain.
-  // No mark warns of that, so even a brief printout has them.
-  text.add(as_comments(spelling_notes(atlas)))
+  text.add(as_comments(spelling_notes(atlas).filter(note => style.shows(note))))
   text
 }
 
