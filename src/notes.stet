@@ -5,6 +5,7 @@ import ./findings { Doubt, Findings }
 import ./lengths { Unit }
 import ./long_entries { LongEntry }
 import ./lookalikes
+import ./phrases { from_to, through }
 
 // What a note is about. A doubt about a spelling isn't about an entry, so it never marks a
 // distance.
@@ -61,14 +62,13 @@ fn too_long_note(atlas: Atlas, pair: Pair, long: LongEntry, margin: Allowance, u
   claim result.topic == :entry(:suspect)
 
   towns = long.way.towns
-  through = towns[1..towns.size - 1].map(town => atlas.names[town]).join(", ")
   heading = "{pair_name(atlas, pair)}: more than {margin} longer than the "
-    + "{unit.show(long.way.length)} through {through}"
+    + "{unit.show(long.way.length)} {through(atlas, towns)}"
   var details = long.readings.map(reading => citation(reading, unit))
   for at in 1..towns.size {
     (from, to) = (towns[at - 1], towns[at])
     used = atlas.readings[Pair.of(from, to)][0]
-    details.push("{atlas.names[from]} to {atlas.names[to]} is {citation(used, unit)}")
+    details.push("{from_to(atlas, from, to)} is {citation(used, unit)}")
   }
 
   Note { topic: :entry(:suspect), heading, details }
@@ -103,9 +103,7 @@ fn spelling_note(group: [Text]) -> Note {
   Note { topic: :spelling, heading, details: [advice] }
 }
 
-fn pair_name(atlas: Atlas, pair: Pair) -> Text {
-  "{atlas.names[pair.first]} to {atlas.names[pair.second]}"
-}
+fn pair_name(atlas: Atlas, pair: Pair) -> Text { from_to(atlas, pair.first, pair.second) }
 
 // The figure is given as it was copied, so that it can be found in the atlas.
 fn citation(reading: Reading, unit: Unit) -> Text {

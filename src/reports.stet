@@ -8,6 +8,7 @@ import ./findings { Findings }
 import ./lengths { Unit }
 import ./marks
 import ./notes { Note, Topic, entry_notes, spelling_notes }
+import ./phrases { from_to, through }
 import ./plans
 import ./roads { Town }
 import ./tours { Itinerary, Leg }
@@ -161,7 +162,7 @@ fn leg_row(atlas: Atlas, findings: Findings, leg: Leg, longest: LegLimit?, unit:
 
   number = leg.distance.text(unit)
   Row {
-    label: "{atlas.names[leg.from]} to {atlas.names[leg.to]}",
+    label: from_to(atlas, leg.from, leg.to),
     amount: if leg.distance is :unknown { number } else { "{number} {unit.symbol}" },
     marks: marks.of_entries(findings, marks.doubts_behind(findings, leg.pair(), leg.distance)),
     remark: remark_on(atlas, leg, longest, unit),
@@ -183,7 +184,7 @@ fn explanation(atlas: Atlas, leg: Leg) -> Text {
     :charted(_) => ""
     :estimate(chain) => {
       towns = if chain.towns[0] == leg.from { chain.towns } else { chain.towns.reversed() }
-      "estimate, through {towns[1..towns.size - 1].map(town => atlas.names[town]).join(", ")}"
+      "estimate, {through(atlas, towns)}"
     }
     :unknown => "no chain of known entries"
   }
