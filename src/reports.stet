@@ -13,6 +13,7 @@ import ./plans
 import ./roads { Town }
 import ./tours { Itinerary, Leg }
 import ./triangle { Cell }
+import ./tour_table
 
 pub data Style { unit: Unit, shape: Shape, is_brief: Bool = false }
 
@@ -65,9 +66,10 @@ pub fn tour(
   style: Style,
 ) -> Report {
   proved require tours.is_tour(stops)
-  claim before rows_of(_, _, legs, _, _) { tours.are_legs(atlas.roads, stops, legs) }
-  claim any rows_of(_, _, legs, _, _) returned _ {
-    result.needs_attention == legs.any(leg => leg.distance is :unknown or is_over(leg, longest))
+  claim before tour_table.rows_of(_, _, legs, _, _) { tours.are_legs(atlas.roads, stops, legs) }
+  claim any tour_table.rows_of(_, _, legs, _, _) returned _ {
+    result.needs_attention
+      == legs.any(leg => leg.distance is :unknown or tour_table.is_over(leg, longest))
   }
 
   claim result.text.ends_with(as_comments(spelling_notes(atlas)))
@@ -75,7 +77,7 @@ pub fn tour(
   towns = Set.of(stops).keys()
   distances = Distances.among(atlas.roads, towns)
   legs = tours.legs(atlas.roads, stops, distances)
-  rows = rows_of(atlas, findings, legs, longest, style.unit)
+  rows = tour_table.rows_of(atlas, findings, legs, longest, style.unit)
   var text = unicode.format_table(rows.map(row => row.columns()), [:left, :right])
   text.add("\n{chart_of(atlas, findings, towns, distances, style)}")
   needs_attention = legs.any(leg => leg.distance is :unknown or leg.excess(longest) > 0)
@@ -112,108 +114,12 @@ pub fn plan(
   heading = if stops == listed {
     "The order as listed is already the best."
   } else {
-    total = total_row(findings, tours.legs(atlas.roads, listed, distances), style.unit)
+    total = tour_table.total_row(findings, tours.legs(atlas.roads, listed, distances), style.unit)
     "Reordered. Total as listed: {total.amount} {total.marks}".trim_end()
   }
 
   report = tour(atlas, findings, stops, longest, style)
   Report { ..report, text: "{heading}\n\n{report.text}" }
-}
-
-// A line of a tour's table.
-data Row { label: Text, amount: Text, marks: Text, remark: Text }
-
-fn Row.columns(self) -> List<Text> { [@label, @amount, "{@marks} {@remark}".trim()] }
-
-// A row for each leg, and then one for the total of them all.
-fn rows_of(
-  atlas: Atlas,
-  findings: Findings,
-  legs: [Leg],
-  longest: LegLimit?,
-  unit: Unit,
-) -> List<Row> {
-  claim result.size == legs.size + 1
-  claim every at, leg in legs { result[at] == leg_row(atlas, findings, leg, longest, unit) }
-  claim result[legs.size] == total_row(findings, legs, unit)
-
-  legs.map(leg => leg_row(atlas, findings, leg, longest, unit)) + [total_row(findings, legs, unit)]
-}
-
-spec fn is_over(leg: Leg, longest: LegLimit?) -> Bool {
-  leg.distance.length() is some(length)
-    and longest is some(limit)
-    and length > limit.figure.length()
-}
-
-fn leg_row(atlas: Atlas, findings: Findings, leg: Leg, longest: LegLimit?, unit: Unit) -> Row {
-  claim if longest is some(limit) and is_over(leg, limit) {
-    result.remark.ends_with("over " + unit.show(limit.figure.length()))
-  } else {
-    result.remark == explanation(atlas, leg)
-  }
-
-  claim marks.are_for_distance(findings, leg.pair(), leg.distance, result.marks)
-  claim if leg.distance is :unknown {
-    result.amount == "-"
-  } else {
-    result.amount == leg.distance.text(unit) + " " + unit.symbol
-  }
-
-  number = leg.distance.text(unit)
-  Row {
-    label: from_to(atlas, leg.from, leg.to),
-    amount: if leg.distance is :unknown { number } else { "{number} {unit.symbol}" },
-    marks: marks.of_entries(findings, marks.doubts_behind(findings, leg.pair(), leg.distance)),
-    remark: remark_on(atlas, leg, longest, unit),
-  }
-}
-
-fn remark_on(atlas: Atlas, leg: Leg, longest: LegLimit?, unit: Unit) -> Text {
-  var remark = explanation(atlas, leg)
-  if longest is some(limit) and leg.excess(limit) > 0 {
-    if not remark.is_empty() { remark.add("; ") }
-    remark.add("over {unit.show(limit.figure.length())}")
-  }
-
-  remark
-}
-
-fn explanation(atlas: Atlas, leg: Leg) -> Text {
-  match leg.distance {
-    :charted(_) => ""
-    :estimate(chain) => {
-      towns = if chain.towns[0] == leg.from { chain.towns } else { chain.towns.reversed() }
-      "estimate, {through(atlas, towns)}"
-    }
-    :unknown => "no chain of known entries"
-  }
-}
-
-fn total_row(findings: Findings, legs: [Leg], unit: Unit) -> Row {
-  claim marks.are_for_total(findings, legs, result.marks)
-
-  // A sum that leaves out a leg is never shown as the total, and an estimated one has a ~.
-  claim if legs.any(leg => leg.distance is :unknown) {
-    result.amount == "unknown"
-  } else {
-    tilde = if legs.any(leg => leg.distance is :estimate(_)) { "~" } else { "" }
-    result.amount == tilde + unit.show(legs.sum(leg => leg.distance.length() else 0))
-  }
-
-  total_marks = marks.of_total(findings, legs)
-  total = tours.total(legs)
-  is_estimate = total.estimated_legs > 0
-  sum = "{if is_estimate { "~" } else { "" }}{unit.show(total.length)}"
-  if total.unknown_legs > 0 {
-    missing = total.unknown_legs.with_noun("leg has", "legs have")
-    remark = "{missing} no distance, and the rest come to {sum}"
-    return Row { label: "Total", amount: "unknown", marks: total_marks, remark }
-  }
-
-  estimated = total.estimated_legs.with_noun("leg is", "legs are")
-  remark = if is_estimate { "{estimated} estimated" } else { "" }
-  Row { label: "Total", amount: sum, marks: total_marks, remark }
 }
 
 // Adds the entries that the cell's marks come from to `cited`.
