@@ -1,18 +1,18 @@
 // Words what each command prints.
 import unicode
 import ./allowances { LegLimit }
-import ./atlas { Atlas, Pair }
+import ./atlas { Atlas }
 import ./charts { Shape }
-import ./distances { Distance, Distances, is_right }
+import ./distances { Distances }
 import ./findings { Findings }
+import ./grids { Grid }
 import ./lengths { Unit }
-import ./marks
 import ./notes { Note, Topic, entry_notes, spelling_notes }
 import ./phrases { from_to, through }
 import ./plans
 import ./roads { Town }
 import ./tours { Itinerary, Leg }
-import ./triangle { Cell }
+import ./triangle
 import ./tour_table
 
 pub data Style { unit: Unit, shape: Shape, is_brief: Bool = false }
@@ -54,7 +54,15 @@ pub fn merged(atlas: Atlas, findings: Findings, style: Style) -> Report {
   claim not result.needs_attention
 
   towns = List.filled_by(atlas.names.size, town => town)
-  Report { text: chart_of(atlas, findings, towns, Distances.among(atlas.roads, towns), style) }
+  Report {
+    text: triangle_with_footnotes(
+      atlas,
+      findings,
+      towns,
+      Distances.among(atlas.roads, towns),
+      style,
+    ),
+  }
 }
 
 // The legs, their total, and a triangle of just the stops, in the order of their first visits.
@@ -79,7 +87,7 @@ pub fn tour(
   legs = tours.legs(atlas.roads, stops, distances)
   rows = tour_table.rows_of(atlas, findings, legs, longest, style.unit)
   var text = unicode.format_table(rows.map(row => row.columns()), [:left, :right])
-  text.add("\n{chart_of(atlas, findings, towns, distances, style)}")
+  text.add("\n{triangle_with_footnotes(atlas, findings, towns, distances, style)}")
   needs_attention = legs.any(leg => leg.distance is :unknown or leg.excess(longest) > 0)
   Report { text, needs_attention }
 }
@@ -122,29 +130,8 @@ pub fn plan(
   Report { ..report, text: "{heading}\n\n{report.text}" }
 }
 
-// Adds the entries that the cell's marks come from to `cited`.
-fn cell_of(
-  findings: Findings,
-  pair: Pair,
-  distance: Distance,
-  unit: Unit,
-  edit cited: Set<Pair>,
-) -> Cell {
-  claim result.number == distance.text(unit)
-    and marks.are_for_distance(findings, pair, distance, result.marks)
-  claim every entry: Pair {
-    cited.has(entry)
-      == ((old cited).has(entry)
-        or (marks.rests_on(pair, distance, entry) and findings.in_doubt.has(entry)))
-  }
-
-  doubts = marks.doubts_behind(findings, pair, distance)
-  cited.extend(doubts)
-  Cell { number: distance.text(unit), marks: marks.of_entries(findings, doubts) }
-}
-
 // What follows the triangle is in comments, so that the whole of it can be read as a chart.
-fn chart_of(
+fn triangle_with_footnotes(
   atlas: Atlas,
   findings: Findings,
   towns: [Town],
@@ -153,38 +140,28 @@ fn chart_of(
 ) -> Text {
   proved require distances.are_for(atlas.roads) and distances.cover(atlas.roads, towns)
   proved require towns.all_distinct(town => town)
-  claim before cell_of(_, pair, distance, _, _) { is_right(atlas.roads, pair, distance) }
   claim result.ends_with(as_comments(spelling_notes(atlas)))
 
   names = towns.map(town => atlas.names[town])
-  var has_estimate = false, has_gap = false, cited = Set<Pair>()
-  var text = triangle.draw(names, style.unit, style.shape, (row, column) => {
-    distance = distances.between(atlas.roads, towns[row], towns[column])
-    match distance {
-      :charted(_) => {}
-      :estimate(_) => has_estimate = true
-      :unknown => has_gap = true
-    }
-
-    cell_of(findings, Pair.of(towns[row], towns[column]), distance, style.unit, edit cited)
-  })
+  grid = Grid.of(atlas.roads, findings, towns, distances, style.unit)
+  var text = triangle.draw(names, style.unit, style.shape, grid.cells)
 
   if not style.is_brief {
-    if has_estimate {
+    if grid.has_estimate {
       text.add("# ~ is an estimate, by the shortest chain of known entries.\n")
     }
 
-    if has_gap {
+    if grid.has_gap {
       text.add("# - means that no chain of known entries joins the two towns.\n")
     }
 
-    if not cited.is_empty() {
+    if not grid.cited.is_empty() {
       text.add("# A marked distance rests on an entry that's in doubt:\n")
     }
   }
 
   for entry in findings.in_doubt {
-    if cited.has(entry) {
+    if grid.cited.has(entry) {
       text.add(
         as_comments(
           entry_notes(atlas, findings, entry, style.unit).filter(note => style.shows(note))

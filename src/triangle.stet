@@ -6,18 +6,14 @@ import ./lengths { Unit }
 // `marks` go after the number, and leave the digits of a column in line.
 pub data Cell { number: Text, marks: Text = "" }
 
-// `cell` is given the positions of two names, and is called once for each pair.
-pub fn draw(names: [Text], unit: Unit, shape: Shape, cell: fn(Int, Int) -> Cell) -> Text {
-  var rows = List<List<Cell>>(), number_width = 0, marks_width = 0
-  for row in 0..names.size {
-    (first, end) = if shape == :lower { (0, row) } else { (row + 1, names.size) }
-    cells = List.filled_by(end - first, offset => cell(row, first + offset))
-    for one in cells {
-      number_width = max(number_width, one.number.size)
-      marks_width = max(marks_width, one.marks.size)
+// `cells[later][earlier]` is between the names at those two positions, whichever the shape.
+pub fn draw(names: [Text], unit: Unit, shape: Shape, cells: [List<Cell>]) -> Text {
+  var number_width = 0, marks_width = 0
+  for row in cells {
+    for cell in row {
+      number_width = max(number_width, cell.number.size)
+      marks_width = max(marks_width, cell.marks.size)
     }
-
-    rows.push(cells)
   }
 
   // In an upper triangle each name ends at its own column, so a long one moves them all along.
@@ -30,13 +26,18 @@ pub fn draw(names: [Text], unit: Unit, shape: Shape, cell: fn(Int, Int) -> Cell)
 
   var text = "units: {unit.name}\n"
   for row, label in labels {
-    cells =
-      rows[row].map(one => one.number.pad_start(number_width) + one.marks.pad_end(marks_width))
+    (first, end) = if shape == :lower { (0, row) } else { (row + 1, names.size) }
+    padded = List.filled_by(end - first, offset => {
+      column = first + offset
+      cell = cells[max(row, column)][min(row, column)]
+      cell.number.pad_start(number_width) + cell.marks.pad_end(marks_width)
+    })
+
     parts = match shape {
-      :lower => cells + [label]
+      :lower => padded + [label]
       :upper => {
         name = unicode.pad_start(label, indent + row * column_width)
-        [name + " ".repeat(marks_width)] + cells
+        [name + " ".repeat(marks_width)] + padded
       }
     }
 

@@ -1,6 +1,13 @@
+// `cell` is given the positions of two names.
+fn drawn(names: [Text], unit: Unit, shape: Shape, cell: fn(Int, Int) -> Cell) -> Text {
+  cells =
+    List.filled_by(names.size, later => List.filled_by(later, earlier => cell(later, earlier)))
+  draw(names, unit, shape, cells)
+}
+
 fn sample(shape: Shape) -> Text {
   names: List<Text> = ["Fort William", "Köln", "Ayr"]
-  draw(names, :km, shape, (a, b) => match a + b {
+  drawn(names, :km, shape, (a, b) => match a + b {
     1 => Cell { number: "1200", marks: "!" }
     2 => Cell { number: "~85" }
     else => Cell { number: "-" }
@@ -32,7 +39,7 @@ test "a triangle reads back with the same towns and figures" (shape: Shape, unit
     "29 Palms", "Ayr", "-", "Camp #9", "~x", "A - B", "東京", "units: km", "No.1", "Route A9",
   ]
   names = awkward[..Int(count) % awkward.size + 1]
-  text = draw(names, unit, shape, (a, b) => Cell { number: "{(1 << a) + (1 << b)}", marks: "!?" })
+  text = drawn(names, unit, shape, (a, b) => Cell { number: "{(1 << a) + (1 << b)}", marks: "!?" })
   chart = charts.read("c", text)
   expect chart.towns == names and chart.unit == unit
   expect chart.entries.size == names.size * (names.size - 1) / 2
@@ -45,7 +52,7 @@ test "a name that begins like a line of units is quoted, and reads back, in any 
   name = each("units:", "Units: km", "UNITS:km")
   var names: List<Text> = ["Ayr", "Cork"]
   names.insert(each(0..=2), name)
-  text = draw(names, :km, each(Shape.all), (_, _) => Cell { number: "7" })
+  text = drawn(names, :km, each(Shape.all), (_, _) => Cell { number: "7" })
   expect text.contains("\"{name}\"") and charts.read("c", text).towns == names
 }
 
@@ -56,7 +63,7 @@ test "every short name of awkward characters reads back" {
     typed = List.filled_by(4, at => keys[spelling / keys.size.pow(at) % keys.size]).join("")
     if typed.is_blank() { continue }
     names: List<Text> = ["Ayr", typed.words().list().join(" "), "Cork"]
-    text = draw(names, :km, shape, (_, _) => Cell { number: "7" })
+    text = drawn(names, :km, shape, (_, _) => Cell { number: "7" })
     expect charts.read("c", text).towns == names
   }
 }
