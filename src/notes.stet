@@ -7,9 +7,11 @@ import ./long_entries { LongEntry }
 import ./lookalikes
 import ./phrases { from_to, through }
 
-// What a note is about. A doubt about a spelling isn't about an entry, so it never marks a
-// distance.
-pub type Topic = entry(Doubt) | spelling
+// What a note is about. Only a doubt about an entry ever marks a distance.
+pub type Topic =
+  | entry(Doubt)
+  | spelling  // names that may be one town
+  | legend    // what a sign in a triangle means
 
 pub data Note { topic: Topic, heading: Text, details: List<Text> }
 
@@ -17,6 +19,7 @@ pub fn Note.lines(self) -> List<Text> {
   first = match @topic {
     :entry(doubt) => "{doubt.mark} {@heading}"
     :spelling => "? {@heading}"
+    :legend => @heading
   }
 
   [first] + @details.map(detail => "    {detail}")

@@ -5,9 +5,10 @@ import ./atlas { Atlas }
 import ./charts { Shape }
 import ./distances { Distances }
 import ./findings { Findings }
+import ./footnotes { as_comments }
 import ./grids { Grid }
 import ./lengths { Unit }
-import ./notes { Note, Topic, entry_notes, spelling_notes }
+import ./notes { entry_notes, spelling_notes }
 import ./phrases { from_to, through }
 import ./plans
 import ./roads { Town }
@@ -16,14 +17,6 @@ import ./triangle
 import ./tour_table
 
 pub data Style { unit: Unit, shape: Shape, is_brief: Bool = false }
-
-table is_kept_in_brief(topic: Topic) -> Bool {
-  :entry(:suspect)  => false  // A ? flags an entry by itself.
-  :entry(:disputed) => true   // A ! doesn't give the other chart's figure.
-  :spelling         => true   // No mark warns of it.
-}
-
-fn Style.shows(self, note: Note) -> Bool { not @is_brief or is_kept_in_brief(note.topic) }
 
 pub data Report { text: Text, needs_attention: Bool = false }
 
@@ -130,7 +123,6 @@ pub fn plan(
   Report { ..report, text: "{heading}\n\n{report.text}" }
 }
 
-// What follows the triangle is in comments, so that the whole of it can be read as a chart.
 fn triangle_with_footnotes(
   atlas: Atlas,
   findings: Findings,
@@ -144,37 +136,6 @@ fn triangle_with_footnotes(
 
   names = towns.map(town => atlas.names[town])
   grid = Grid.of(atlas.roads, findings, towns, distances, style.unit)
-  var text = triangle.draw(names, style.unit, style.shape, grid.cells)
-
-  if not style.is_brief {
-    if grid.has_estimate {
-      text.add("# ~ is an estimate, by the shortest chain of known entries.\n")
-    }
-
-    if grid.has_gap {
-      text.add("# - means that no chain of known entries joins the two towns.\n")
-    }
-
-    if not grid.cited.is_empty() {
-      text.add("# A marked distance rests on an entry that's in doubt:\n")
-    }
-  }
-
-  for entry in findings.in_doubt {
-    if grid.cited.has(entry) {
-      text.add(
-        as_comments(
-          entry_notes(atlas, findings, entry, style.unit).filter(note => style.shows(note))
-        )
-      )
-    }
-  }
-
-  // These cover the whole atlas, since a town that's split in two can lengthen any chain.
-  text.add(as_comments(spelling_notes(atlas).filter(note => style.shows(note))))
-  text
-}
-
-fn as_comments(all: [Note]) -> Text {
-  all.flat_map(note => note.lines()).map(line => "# {line}\n").join("")
+  drawn = triangle.draw(names, style.unit, style.shape, grid.cells)
+  drawn + footnotes.of(atlas, findings, grid, style.unit, style.is_brief)
 }
