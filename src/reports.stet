@@ -9,12 +9,11 @@ import ./footnotes { as_comments }
 import ./grids { Grid }
 import ./lengths { Unit }
 import ./notes { entry_notes, spelling_notes }
-import ./phrases { from_to, through }
 import ./plans
 import ./roads { Town }
-import ./tours { Itinerary, Leg }
+import ./tour_table { is_over, rows_of, total_row }
+import ./tours { Itinerary }
 import ./triangle
-import ./tour_table
 
 pub data Style { unit: Unit, shape: Shape, is_brief: Bool = false }
 
@@ -67,10 +66,9 @@ pub fn tour(
   style: Style,
 ) -> Report {
   proved require tours.is_tour(stops)
-  claim before tour_table.rows_of(_, _, legs, _, _) { tours.are_legs(atlas.roads, stops, legs) }
-  claim any tour_table.rows_of(_, _, legs, _, _) returned _ {
-    result.needs_attention
-      == legs.any(leg => leg.distance is :unknown or tour_table.is_over(leg, longest))
+  claim before rows_of(_, _, legs, _, _) { tours.are_legs(atlas.roads, stops, legs) }
+  claim any rows_of(_, _, legs, _, _) returned _ {
+    result.needs_attention == legs.any(leg => leg.distance is :unknown or is_over(leg, longest))
   }
 
   claim result.text.ends_with(as_comments(spelling_notes(atlas)))
@@ -78,7 +76,7 @@ pub fn tour(
   towns = Set.of(stops).keys()
   distances = Distances.among(atlas.roads, towns)
   legs = tours.legs(atlas.roads, stops, distances)
-  rows = tour_table.rows_of(atlas, findings, legs, longest, style.unit)
+  rows = rows_of(atlas, findings, legs, longest, style.unit)
   var text = unicode.format_table(rows.map(row => row.columns()), [:left, :right])
   text.add("\n{triangle_with_footnotes(atlas, findings, towns, distances, style)}")
   needs_attention = legs.any(leg => leg.distance is :unknown or leg.excess(longest) > 0)
@@ -115,7 +113,7 @@ pub fn plan(
   heading = if stops == listed {
     "The order as listed is already the best."
   } else {
-    total = tour_table.total_row(findings, tours.legs(atlas.roads, listed, distances), style.unit)
+    total = total_row(findings, tours.legs(atlas.roads, listed, distances), style.unit)
     "Reordered. Total as listed: {total.amount} {total.marks}".trim_end()
   }
 

@@ -1,11 +1,11 @@
 // Words the table of a tour: a row for each leg, and one for the total.
-import ./allowances
-import ./atlas
-import ./findings
-import ./lengths
+import ./allowances { LegLimit }
+import ./atlas { Atlas }
+import ./findings { Findings }
+import ./lengths { Unit }
 import ./marks
-import ./phrases
-import ./tours
+import ./phrases { from_to, through }
+import ./tours { Leg }
 
 // A line of a tour's table.
 pub data Row { label: Text, amount: Text, marks: Text, remark: Text }
@@ -14,11 +14,11 @@ pub fn Row.columns(self) -> List<Text> { [@label, @amount, "{@marks} {@remark}".
 
 // A row for each leg, and then one for the total of them all.
 pub fn rows_of(
-  atlas: atlas.Atlas,
-  findings: findings.Findings,
-  legs: [tours.Leg],
-  longest: allowances.LegLimit?,
-  unit: lengths.Unit,
+  atlas: Atlas,
+  findings: Findings,
+  legs: [Leg],
+  longest: LegLimit?,
+  unit: Unit,
 ) -> List<Row> {
   claim result.size == legs.size + 1
   claim every at, leg in legs { result[at] == leg_row(atlas, findings, leg, longest, unit) }
@@ -27,19 +27,13 @@ pub fn rows_of(
   legs.map(leg => leg_row(atlas, findings, leg, longest, unit)) + [total_row(findings, legs, unit)]
 }
 
-pub spec fn is_over(leg: tours.Leg, longest: allowances.LegLimit?) -> Bool {
+pub spec fn is_over(leg: Leg, longest: LegLimit?) -> Bool {
   leg.distance.length() is some(length)
     and longest is some(limit)
     and length > limit.figure.length()
 }
 
-fn leg_row(
-  atlas: atlas.Atlas,
-  findings: findings.Findings,
-  leg: tours.Leg,
-  longest: allowances.LegLimit?,
-  unit: lengths.Unit,
-) -> Row {
+fn leg_row(atlas: Atlas, findings: Findings, leg: Leg, longest: LegLimit?, unit: Unit) -> Row {
   claim if longest is some(limit) and is_over(leg, limit) {
     result.remark.ends_with("over " + unit.show(limit.figure.length()))
   } else {
@@ -55,19 +49,14 @@ fn leg_row(
 
   number = leg.distance.text(unit)
   Row {
-    label: phrases.from_to(atlas, leg.from, leg.to),
+    label: from_to(atlas, leg.from, leg.to),
     amount: if leg.distance is :unknown { number } else { "{number} {unit.symbol}" },
     marks: marks.of_entries(findings, marks.doubts_behind(findings, leg.pair(), leg.distance)),
     remark: remark_on(atlas, leg, longest, unit),
   }
 }
 
-fn remark_on(
-  atlas: atlas.Atlas,
-  leg: tours.Leg,
-  longest: allowances.LegLimit?,
-  unit: lengths.Unit,
-) -> Text {
+fn remark_on(atlas: Atlas, leg: Leg, longest: LegLimit?, unit: Unit) -> Text {
   var remark = explanation(atlas, leg)
   if longest is some(limit) and leg.excess(limit) > 0 {
     if not remark.is_empty() { remark.add("; ") }
@@ -77,18 +66,18 @@ fn remark_on(
   remark
 }
 
-fn explanation(atlas: atlas.Atlas, leg: tours.Leg) -> Text {
+fn explanation(atlas: Atlas, leg: Leg) -> Text {
   match leg.distance {
     :charted(_) => ""
     :estimate(chain) => {
       towns = if chain.towns[0] == leg.from { chain.towns } else { chain.towns.reversed() }
-      "estimate, {phrases.through(atlas, towns)}"
+      "estimate, {through(atlas, towns)}"
     }
     :unknown => "no chain of known entries"
   }
 }
 
-pub fn total_row(findings: findings.Findings, legs: [tours.Leg], unit: lengths.Unit) -> Row {
+pub fn total_row(findings: Findings, legs: [Leg], unit: Unit) -> Row {
   claim marks.are_for_total(findings, legs, result.marks)
 
   // A sum that leaves out a leg is never shown as the total, and an estimated one has a ~.
