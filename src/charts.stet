@@ -1,6 +1,7 @@
 // Reads one chart, which is a line of units and then a lower or an upper triangle.
 import unicode
-import ./lengths { Figure, Tenths, Unit }
+import ./cells { Copied, is_gap, is_like_cell }
+import ./lengths { Figure, Unit }
 import ./syntax { Line, Mistake, Word }
 
 // `row` and `column` are positions in the chart's list of towns. A marked figure has a ! or a ?.
@@ -43,10 +44,7 @@ spec fn cell_at(rows: [Row], index: Int, column: Int) -> Word? {
 // The entry has the figure that's written where its row meets its column, and keeps its mark.
 spec fn is_in_place(rows: [Row], unit: Unit, entry: Entry) -> Bool {
   cell_at(rows, entry.row, entry.column) is some(cell)
-    and not is_gap(cell.text)
-    and tenths_of(cell.text) == entry.figure.tenths
-    and entry.figure.unit == unit
-    and entry.is_marked == (cell.text.ends_with("!") or cell.text.ends_with("?"))
+    and cells.holds(cell.text, unit, entry.figure, entry.is_marked)
     and entry.line == rows[entry.row].line
 }
 
@@ -103,8 +101,8 @@ fn read_triangle(name: Str, unit: Unit, rows: [Row]) -> Chart {
         }
       }
 
-      figure = read_cell(cell.text, unit, row.line) else continue
-      (column, is_marked) = (first_column + offset, without_marks(cell.text).size < cell.text.size)
+      Copied { figure, is_marked } = cells.read(cell.text, unit, row.line) else continue
+      column = first_column + offset
       entries.push(Entry { row: index, column, figure, is_marked, line: row.line })
     }
   }
@@ -127,44 +125,16 @@ fn read_unit(heading: Line) -> Unit {
 
 fn is_like_units(text: Str) -> Bool { text.lower_ascii().starts_with("units:") }
 
-// An estimate from an earlier run is a gap, so that it can never come back as a known entry.
-fn is_gap(text: Str) -> Bool {
-  // The claims that no figure is lost let off whatever is a gap, so a figure must never be one.
-  claim if text.get(0) is some(first) and first.is_digit() { not result }
-  claim if text.starts_with("~") and text.bytes.any(byte => byte.is_letter()) { not result }
-
-  match text.strip_prefix("~") {
-    some(estimate) => estimate.trim_chars(ascii_set("0123456789.,!?")).is_empty()
-    none => text == "?" or is_dashes(text)
-  }
-}
-
-fn is_dashes(text: Str) -> Bool {
-  for char in text.chars {
-    if char is not '-' | '–' | '—' { return false }
-  }
-
-  not text.is_empty()
-}
-
-// This is true of a mistyped figure too, such as 1O5 or ~l5, so that it isn't taken as a name.
-fn is_like_figure(text: Str) -> Bool {
-  text.starts_with("~")
-    or (text.trim_chars(ascii_set("+-.,")).get(0) is some(first) and first.is_digit())
-}
-
 fn has_digit(text: Str) -> Bool { text.char_list().any(char => unicode.is_digit(char)) }
 
-fn is_cell(word: Word) -> Bool {
-  not word.is_quoted and (is_gap(word.text) or is_like_figure(word.text))
-}
+fn is_cell(word: Word) -> Bool { not word.is_quoted and is_like_cell(word.text) }
 
 // Puts quotes around a town's name if it wouldn't read back without them.
 pub fn written_name(name: Str) -> Text {
   needs_quotes = name.has('#')
     or is_like_units(name)
     or (name.has(' ') and has_digit(name))
-    or name.words().any(word => is_gap(word) or is_like_figure(word))
+    or name.words().any(word => is_like_cell(word))
   if needs_quotes { "\"{name}\"" } else { name }
 }
 
@@ -227,34 +197,4 @@ fn check_counts(row: Row, shape: Shape, index: Size, row_count: Size) {
       fail Mistake { line: row.line, message }
     }
   }
-}
-
-// A doubtful figure has !, ? or !? after it, whether it was typed or is in a printed triangle.
-fn without_marks(text: Str) -> Str { text.trim_suffix("?").trim_suffix("!") }
-
-fn tenths_of(text: Str) -> Tenths? { lengths.read_tenths(without_marks(text)) }
-
-// Returns none for a gap.
-fn read_cell(text: Str, unit: Unit, line: Int) -> Figure? {
-  claim if succeeds {
-    match result {
-      some(figure) => not is_gap(text) and tenths_of(text) == figure.tenths and figure.unit == unit
-      none => is_gap(text)
-    }
-  }
-
-  if is_gap(text) { return none }
-
-  tenths = tenths_of(text) else {
-    message = "\"{text}\" isn't a distance such as 85, 12.5 or 1,204, below 100,000. "
-      + "If it's part of a town's name, put the name in quotes"
-    fail Mistake { line, message }
-  }
-
-  // A 0 that stands for "unknown" would make every chain through it far too short.
-  if tenths == 0 {
-    fail Mistake { line, message: "two towns can't be 0 apart; write - for a gap" }
-  }
-
-  Figure { tenths, unit }
 }
