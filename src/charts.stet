@@ -13,6 +13,8 @@ pub data Chart { name: Text, unit: Unit, towns: List<Text>, entries: List<Entry>
 // A lower triangle has each row's distances before its town, and an upper one has them after it.
 pub type Shape = lower | upper
 
+pub const units_label = "units:"
+
 data Row { line: Int, before: List<Word>, town: Text, after: List<Word> }
 
 // `name` is what the chart is cited as.
@@ -112,8 +114,8 @@ fn read_triangle(name: Str, unit: Unit, rows: [Row]) -> Chart {
 
 // There's no default, since a chart that's read in the wrong unit looks fine by itself.
 fn read_unit(heading: Line) -> Unit {
-  text = syntax.join(heading.words).lower_ascii()
-  if text.strip_prefix("units:") is some(word) and Unit.read(word.trim()) is some(unit) {
+  if after_units_label(syntax.join(heading.words)) is some(word)
+      and Unit.read(word.trim()) is some(unit) {
     return unit
   }
 
@@ -123,7 +125,10 @@ fn read_unit(heading: Line) -> Unit {
   }
 }
 
-fn is_like_units(text: Str) -> Bool { text.lower_ascii().starts_with("units:") }
+// Returns the rest of the text, in lower case, if it begins as a line of units does.
+fn after_units_label(text: Str) -> Text? { "{try text.lower_ascii().strip_prefix(units_label)}" }
+
+fn is_like_units(text: Str) -> Bool { after_units_label(text) is not none }
 
 fn has_digit(text: Str) -> Bool { text.char_list().any(char => unicode.is_digit(char)) }
 

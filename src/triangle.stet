@@ -24,7 +24,7 @@ pub fn draw(names: [Text], unit: Unit, shape: Shape, cells: [List<Cell>]) -> Tex
     indent = max(indent, unicode.display_width(label) - row * column_width)
   }
 
-  var text = "units: {unit.name}\n"
+  var text = "{charts.units_label} {unit.name}\n"
   for row, label in labels {
     (first, end) = if shape == :lower { (0, row) } else { (row + 1, names.size) }
     padded = List.filled_by(end - first, offset => {
