@@ -10,7 +10,7 @@ import ./findings { Findings, Limits }
 import ./lengths { Unit }
 import ./reports { Report, Style }
 import ./syntax { Mistake }
-import ./tours
+import ./tours { Itinerary }
 
 // Reads and merges the triangular distance charts of road atlases.
 // Where charts differ, the figure from the one that's named first is used.
@@ -50,19 +50,28 @@ const exit_output_lost: u8 = 3
 
 data BadInput { message: Text }
 
-// Reads a file, or standard input if there's no path. A failure names the file and the line.
+// Names the file and the line that have to be mended.
+fn BadInput.in_file(name: Str, mistake: Mistake) -> BadInput {
+  place = if mistake.line is some(line) { "{name} line {line}" } else { "{name}" }
+  BadInput { message: "{place}: {mistake.message}" }
+}
+
+// Reads a file, or standard input if there's no path.
 fn load<T: Owned>(path: Path?, name: Str, parse: fn(Str) -> T fails Mistake) -> T {
   bytes = io.reader_or_stdin(path).read_all() catch e { fail BadInput { message: e.unquoted() } }
   text = bytes.utf8() else fail BadInput { message: "{name}: save this as plain text, in UTF-8" }
-  parse(text) catch mistake {
-    place = if mistake.line is some(line) { "{name} line {line}" } else { "{name}" }
-    fail BadInput { message: "{place}: {mistake.message}" }
-  }
+  parse(text) catch mistake { fail BadInput.in_file(name, mistake) }
 }
 
 fn load_chart(file: cli.File) -> Chart {
   name = printf.replace_control_chars(file.text())
   load(file.path(), name, text => charts.read(name, text))
+}
+
+fn load_itinerary(atlas: Atlas, file: cli.FileOrDash) -> Itinerary {
+  claim if succeeds { tours.is_tour(result.stops) }
+
+  load(file.path(), file.text(), text => tours.read_itinerary(atlas, text))
 }
 
 fn run(options: Options) -> Report {
@@ -79,12 +88,17 @@ fn run(options: Options) -> Report {
     :check(_) => reports.check(atlas, findings, unit)
     :merge(_) => reports.merged(atlas, findings, style)
     :tour(file, _) => {
-      itinerary = load(file.path(), file.text(), text => tours.read_itinerary(atlas, text))
+      itinerary = load_itinerary(atlas, file)
       reports.tour(atlas, findings, itinerary.stops, options.longest, style)
     }
-    :plan(file, _) => load(file.path(), file.text(), text => {
-      reports.plan(atlas, findings, tours.read_itinerary(atlas, text), options.longest, style)
-    })
+    :plan(file, _) => {
+      itinerary = load_itinerary(atlas, file)
+
+      // It fails if there are too many stops in a row, which has to be mended in the itinerary.
+      reports.plan(atlas, findings, itinerary, options.longest, style) catch mistake {
+        fail BadInput.in_file(file.text(), mistake)
+      }
+    }
   }
 }
 
