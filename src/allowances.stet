@@ -1,12 +1,14 @@
 // How long a distance may be before it's reported, beside another one or as a day's drive.
 import ./lengths { Figure, Length, Tenths, Unit }
 
-// A percentage is of the shorter distance.
-pub type Allowance = percent(Tenths) | fixed(Figure)
+// Thousandths are of the shorter distance. They're the tenths of a percentage, so 2.5% is 25.
+pub type Allowance = thousandths(Tenths) | fixed(Figure)
+
+pub fn Allowance.percent(whole: Int) -> Allowance { :thousandths(whole * 10) }
 
 pub spec fn Allowance.is_beyond(self, longer: Length, shorter: Length) -> Bool {
   match self {
-    :percent(tenths) => longer * 1000 > shorter * (1000 + tenths)
+    :thousandths(tenths) => longer * 1000 > shorter * (1000 + tenths)
     :fixed(figure) => longer > shorter + figure.length()
   }
 }
@@ -16,7 +18,7 @@ pub fn Allowance.is_exceeded(self, longer: Length, shorter: Length) -> Bool {
 
   excess = i128(longer) - shorter
   match self {
-    :percent(tenths) => excess * 1000 > i128(shorter) * tenths
+    :thousandths(tenths) => excess * 1000 > i128(shorter) * tenths
     :fixed(figure) => excess > figure.length()
   }
 }
@@ -24,7 +26,7 @@ pub fn Allowance.is_exceeded(self, longer: Length, shorter: Length) -> Bool {
 pub Allowance is Shown {
   fn text(self) -> Text {
     match self {
-      :percent(tenths) => "{lengths.tenths_text(tenths)}%"
+      :thousandths(tenths) => "{lengths.tenths_text(tenths)}%"
       :fixed(figure) => "{figure}"
     }
   }
@@ -38,7 +40,7 @@ pub Allowance is FromText {
     tenths = try lengths.read_tenths(text[..end])
     suffix = text[end..].trim()
     if suffix == "%" {
-      :percent(tenths)
+      :thousandths(tenths)
     } else {
       :fixed(Figure { tenths, unit: try Unit.read(suffix) })
     }

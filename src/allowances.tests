@@ -1,5 +1,5 @@
 test "an allowance is a percentage or a distance" {
-  expect Allowance.read("2.5%") == :percent(25)
+  expect Allowance.read("2.5%") == :thousandths(25)
   expect Allowance.read(each("3mi", "3 miles")) == :fixed(Figure { tenths: 30, unit: :miles })
   expect Allowance.read(each("5", "%", "-5%", "5m", "é", "")) is none
 }
@@ -9,8 +9,8 @@ test "an allowance reads back" (allowance: Allowance) {
 }
 
 test "a difference of exactly the allowance is allowed" {
-  expect not Allowance.percent(50).is_exceeded(1050, 1000)
-  expect Allowance.percent(50).is_exceeded(1051, 1000)
+  expect not Allowance.thousandths(50).is_exceeded(1050, 1000)
+  expect Allowance.thousandths(50).is_exceeded(1051, 1000)
   one_km = Allowance.fixed(Figure { tenths: 10, unit: :km })
   expect not one_km.is_exceeded(10_000_007, 7) and one_km.is_exceeded(10_000_008, 7)
 }

@@ -7,6 +7,8 @@ import ./roads { Town }
 
 pub data Limits { tolerance: Allowance, margin: Allowance }
 
+pub const default_limits = Limits { tolerance: Allowance.percent(5), margin: Allowance.percent(20) }
+
 pub table Doubt | mark: Str {
   disputed      | "!"
   suspect       | "?"

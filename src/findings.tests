@@ -1,9 +1,7 @@
 import ./chains { Chain }
 import ./samples { atlas_of }
 
-fn findings_of(texts: [Str]) -> Findings {
-  Findings.of(atlas_of(texts), Limits { tolerance: :percent(50), margin: :percent(200) })
-}
+fn findings_of(texts: [Str]) -> Findings { Findings.of(atlas_of(texts), default_limits) }
 
 test "charts are compared after they're converted" {
   expect findings_of(["units: miles\nA 100\nB", "units: km\nB 161\nA"]).disputes.is_empty()

@@ -6,7 +6,7 @@ import system
 import ./allowances { Allowance, LegLimit }
 import ./atlas { Atlas }
 import ./charts { Chart, Shape }
-import ./findings { Findings, Limits }
+import ./findings { Findings, Limits, default_limits }
 import ./lengths { Unit }
 import ./reports { Report, Style }
 import ./syntax { Mistake }
@@ -18,9 +18,9 @@ data Options {
   units: Unit?,           // what to print distances in (default: the first chart's units)
   shape: Shape = :lower,  // which triangle to print
   // how far two charts may differ, as in 5%, 3mi or 5km
-  tolerance: Allowance = :percent(50),
+  tolerance: Allowance = default_limits.tolerance,
   // how much longer an entry may be than going through other towns
-  margin: Allowance = :percent(200),
+  margin: Allowance = default_limits.margin,
   longest: LegLimit?,  // the most to drive in a day, as in 150mi or 240km
   brief: Bool,  // leave off the notes under the triangle, except on disagreements and spellings
   command: Command,

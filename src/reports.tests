@@ -1,5 +1,5 @@
 import tasks
-import ./findings { Limits }
+import ./findings { default_limits }
 import ./samples { atlas_of, numbered_towns, road_chart, sparse_chart }
 
 const town_count = 400
@@ -7,9 +7,7 @@ const town_count = 400
 // The triangle has 80,000 cells, which need far less than this. All their chains would need more.
 const limits = tasks.Limits { memory: 32 << 20 }
 
-fn findings_on(atlas: Atlas) -> Findings {
-  Findings.of(atlas, Limits { tolerance: :percent(50), margin: :percent(200) })
-}
+fn findings_on(atlas: Atlas) -> Findings { Findings.of(atlas, default_limits) }
 
 const style = Style { unit: :km, shape: :lower }
 
