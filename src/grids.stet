@@ -1,5 +1,6 @@
 // Works out the cells of a triangle, and what its footnotes will have to explain.
 import ./atlas { Pair }
+import ./charts { Shape }
 import ./distances { Distance, Distances, is_right }
 import ./findings { Findings }
 import ./lengths { Unit }
@@ -8,7 +9,7 @@ import ./roads { Roads, Town }
 import ./triangle { Cell }
 
 pub data Grid {
-  cells: List<List<Cell>> = [],  // for each town, its distances to those before it
+  rows: List<List<Cell>> = [],
   has_estimate: Bool = false,
   has_gap: Bool = false,
   cited: Set<Pair> = Set(),  // the entries that the cells' marks come from
@@ -20,6 +21,7 @@ pub fn Grid.of(
   towns: [Town],
   distances: Distances,
   unit: Unit,
+  shape: Shape,
 ) -> Grid {
   proved require distances.are_for(roads) and distances.cover(roads, towns)
   proved require towns.all_distinct(town => town)
@@ -27,20 +29,21 @@ pub fn Grid.of(
 
   var grid = Grid {}
   for at, town in towns {
+    (first, end) = triangle.columns(shape, at, towns.size)
     var row = List<Cell>()
-    row.reserve(at)
-    for earlier in towns[..at] {
-      distance = distances.between(roads, town, earlier)
+    row.reserve(end - first)
+    for other in towns[first..end] {
+      distance = distances.between(roads, town, other)
       match distance {
         :charted(_) => {}
         :estimate(_) => grid.has_estimate = true
         :unknown => grid.has_gap = true
       }
 
-      row.push(cell_of(findings, Pair.of(town, earlier), distance, unit, edit grid.cited))
+      row.push(cell_of(findings, Pair.of(town, other), distance, unit, edit grid.cited))
     }
 
-    grid.cells.push(row)
+    grid.rows.push(row)
   }
 
   grid

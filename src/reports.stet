@@ -133,7 +133,8 @@ fn triangle_with_footnotes(
   claim result.ends_with(as_comments(spelling_notes(atlas)))
 
   names = towns.map(town => atlas.names[town])
-  grid = Grid.of(atlas.roads, findings, towns, distances, style.unit)
-  drawn = triangle.draw(names, style.unit, style.shape, grid.cells)
-  drawn + footnotes.of(atlas, findings, grid, style.unit, style.is_brief)
+  grid = Grid.of(atlas.roads, findings, towns, distances, style.unit, style.shape)
+  var text = triangle.draw(names, style.unit, style.shape, grid.rows)
+  text.add(footnotes.of(atlas, findings, grid, style.unit, style.is_brief))
+  text
 }

@@ -6,10 +6,15 @@ import ./lengths { Unit }
 // `marks` go after the number, and leave the digits of a column in line.
 pub data Cell { number: Text, marks: Text = "" }
 
-// `cells[later][earlier]` is between the names at those two positions, whichever the shape.
-pub fn draw(names: [Text], unit: Unit, shape: Shape, cells: [List<Cell>]) -> Text {
+// The first column that has a cell in this row, and the one after the last.
+pub fn columns(shape: Shape, row: Size, row_count: Size) -> (Int, Int) {
+  if shape == :lower { (0, row) } else { (row + 1, row_count) }
+}
+
+// Each name has a row, with a cell for each of its `columns`.
+pub fn draw(names: [Text], unit: Unit, shape: Shape, rows: [List<Cell>]) -> Text {
   var number_width = 0, marks_width = 0
-  for row in cells {
+  for row in rows {
     for cell in row {
       number_width = max(number_width, cell.number.size)
       marks_width = max(marks_width, cell.marks.size)
@@ -26,18 +31,13 @@ pub fn draw(names: [Text], unit: Unit, shape: Shape, cells: [List<Cell>]) -> Tex
 
   var text = "{charts.units_label} {unit.name}\n"
   for row, label in labels {
-    (first, end) = if shape == :lower { (0, row) } else { (row + 1, names.size) }
-    padded = List.filled_by(end - first, offset => {
-      column = first + offset
-      cell = cells[max(row, column)][min(row, column)]
-      cell.number.pad_start(number_width) + cell.marks.pad_end(marks_width)
-    })
-
+    cells =
+      rows[row].map(one => one.number.pad_start(number_width) + one.marks.pad_end(marks_width))
     parts = match shape {
-      :lower => padded + [label]
+      :lower => cells + [label]
       :upper => {
         name = unicode.pad_start(label, indent + row * column_width)
-        [name + " ".repeat(marks_width)] + padded
+        [name + " ".repeat(marks_width)] + cells
       }
     }
 

@@ -1,8 +1,11 @@
 // `cell` is given the positions of two names.
 fn drawn(names: [Text], unit: Unit, shape: Shape, cell: fn(Int, Int) -> Cell) -> Text {
-  cells =
-    List.filled_by(names.size, later => List.filled_by(later, earlier => cell(later, earlier)))
-  draw(names, unit, shape, cells)
+  rows = List.filled_by(names.size, row => {
+    (first, end) = columns(shape, row, names.size)
+    List.filled_by(end - first, offset => cell(row, first + offset))
+  })
+
+  draw(names, unit, shape, rows)
 }
 
 fn sample(shape: Shape) -> Text {
