@@ -69,15 +69,32 @@ pub fn Findings.of(atlas: Atlas, limits: Limits) -> Findings {
   too_long = find_too_long(atlas, limits.margin)
   maybe_too_short = find_maybe_too_short(too_long)
   marked = find_marked(atlas)
-
-  // A Set keeps each entry where it was first added, so these lines decide the printed order. Short
-  // entries go before long ones, since mending one of them clears several of those. They're in the
-  // order that long entries first use them, and each other kind is in the order of the charts.
-  var in_doubt = copy disputes
-  in_doubt.extend(maybe_too_short.keys())
-  in_doubt.extend(atlas.readings.keys().filter(pair => too_long.has(pair)))
-  in_doubt.add_all(marked)
+  in_doubt = in_printed_order(atlas, disputes, maybe_too_short, too_long, marked)
   Findings { limits, disputes, too_long, maybe_too_short, marked, in_doubt }
+}
+
+// A Set keeps each entry where it was first added, so an entry is listed with the first of these
+// kinds that it's in. Short entries go before long ones, since mending one of them clears several
+// of those. They're in the order that long entries first use them, and each other kind is in the
+// order of the charts.
+fn in_printed_order(
+  atlas: Atlas,
+  disputes: Set<Pair>,
+  short: Map<Pair, Int>,
+  long: Map<Pair, LongEntry>,
+  marked: Set<Pair>,
+) -> Set<Pair> {
+  proved require every pair, _ in long { atlas.readings.has(pair) }
+  claim every pair: Pair {
+    result.has(pair)
+      == (disputes.has(pair) or short.has(pair) or long.has(pair) or marked.has(pair))
+  }
+
+  var all = copy disputes
+  all.extend(short.keys())
+  all.extend(atlas.readings.keys().filter(pair => long.has(pair)))
+  all.add_all(marked)
+  all
 }
 
 spec fn any_two_disagree(readings: [Reading], tolerance: Allowance) -> Bool {
