@@ -107,10 +107,7 @@ proof fn scores_agree(costs: [List<Cost>], order: [Int], legs: [Leg], longest: L
 
   claim orders.score_of(costs, order) == score_of(legs, longest)
 
-  if legs.size > 0 {
-    scores_agree(costs, order[1..], legs[1..], longest)
-    prove score_of(legs[..1], longest) == leg_score(legs[0].distance, longest)
-  }
+  if legs.size > 0 { scores_agree(costs, order[1..], legs[1..], longest) }
 }
 
 // An order's score is that of its legs as far as `start`, and then what the search gives the rest.
