@@ -139,6 +139,12 @@ test "a slip that can't be told from a good row is read as one" {
   expect listing("units: km\nAyr\n5 n/a Bath") == ["n/a Bath/Ayr 5 km"]
 }
 
+// The README gives this limit too.
+test "a mark that doesn't touch its figure is part of the name" {
+  chart = read("c", "units: km\nAyr\n120 ! Bath")
+  expect chart.towns == ["Ayr", "! Bath"] and not chart.entries[0].is_marked
+}
+
 // The figure 105, with any of its keys missed for another, or with a stray key anywhere.
 fn mistypings() -> List<Text> {
   var all: List<Text> = ["−105", "１０５"]
