@@ -46,15 +46,8 @@ pub fn merged(atlas: Atlas, findings: Findings, style: Style) -> Report {
   claim not result.needs_attention
 
   towns = List.filled_by(atlas.names.size, town => town)
-  Report {
-    text: triangle_with_footnotes(
-      atlas,
-      findings,
-      towns,
-      Distances.among(atlas.roads, towns),
-      style,
-    ),
-  }
+  distances = Distances.among(atlas.roads, towns)
+  Report { text: triangle_with_footnotes(atlas, findings, towns, distances, style) }
 }
 
 // The legs, their total, and a triangle of just the stops, in the order of their first visits.
