@@ -9,5 +9,11 @@ pub fn from_to(atlas: Atlas, from: Town, to: Town) -> Text {
 
 // As in "through Bath, Cork". `way` includes both ends, which aren't named.
 pub fn through(atlas: Atlas, way: [Town]) -> Text {
-  "through {way[1..way.size - 1].map(town => atlas.names[town]).join(", ")}"
+  var text = "through "
+  for at, town in way[1..way.size - 1] {
+    if at > 0 { text.add(", ") }
+    text.add(atlas.names[town])
+  }
+
+  text
 }
